@@ -1,0 +1,36 @@
+// What a clock's face shows: 24, 4.9, 12:00 or 0:45.3.
+
+// A tick is the step of the last digit: a tenth if the reading has tenths, or else a second.
+pub data Reading { ticks: Ticks, has_minutes: Bool, has_tenths: Bool }
+pub type Ticks = Int where it >= 0
+
+pub fn Reading.ticks_per_second(self) -> Int {
+  if @has_tenths { 10 } else { 1 }
+}
+
+pub fn Reading.text(self) -> Text {
+  seconds = @ticks / @ticks_per_second()
+  whole = if @has_minutes { "{seconds / 60}:{(seconds % 60).zero_pad(2)}" } else { "{seconds}" }
+  if @has_tenths { "{whole}.{@ticks % 10}" } else { whole }
+}
+
+// Returns none unless the text is a reading, with no more ticks than a Size holds.
+pub fn parse(text: Str) -> Reading? {
+  (whole, tenths) = text.cut('.')
+  var ticks = try parse_seconds(whole)
+  if tenths is some(digit) {
+    if digit.size != 1 { return none }
+    ticks = ticks * 10 + (try digit.parse_digits(10))
+  }
+
+  Reading { ticks: try Size.of(ticks), has_minutes: whole.has(':'), has_tenths: tenths is not none }
+}
+
+fn parse_seconds(text: Str) -> i128? {
+  (first, second) = text.cut(':')
+  leading = i128(try first.parse_digits(10))
+  digits = second else return leading
+  seconds = try digits.parse_digits(10)
+  if digits.size != 2 or seconds > 59 { return none }
+  leading * 60 + seconds
+}
