@@ -4,6 +4,9 @@
 pub data Reading { ticks: Ticks, has_minutes: Bool, has_tenths: Bool }
 pub type Ticks = Int where it >= 0
 
+// A reading that leaves a clock room to count up from, however long it runs.
+pub type Preset = Reading where it.ticks <= 1 << 56
+
 pub fn Reading.ticks_per_second(self) -> Int {
   if @has_tenths { 10 } else { 1 }
 }
@@ -14,8 +17,8 @@ pub fn Reading.text(self) -> Text {
   if @has_tenths { "{whole}.{@ticks % 10}" } else { whole }
 }
 
-// Returns none unless the text is a reading, with no more ticks than a Size holds.
-pub fn parse(text: Str) -> Reading? {
+// Returns none unless the text is a reading that a clock can be set to.
+pub fn parse(text: Str) -> Preset? {
   (whole, tenths) = text.cut('.')
   var ticks = try parse_seconds(whole)
   if tenths is some(digit) {

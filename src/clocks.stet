@@ -1,0 +1,89 @@
+// A game clock or a shot clock. It's never ticked: its value is worked out from the frame's number,
+// so frames that are missed, as in a crash, cost it nothing.
+
+import ./frames { Frames, Rate }
+import ./readings { Preset, Reading }
+
+pub type Direction = up | down
+
+pub type MatchClock {
+  pub readonly direction: Direction,
+  pub readonly preset: Preset,
+  pub readonly is_running: Bool,
+  pub readonly cued_at: Frames,  // The frame at which it was last set, started or stopped.
+  pub readonly run_before_cue: Frames,
+} where run_before_cue <= cued_at
+
+// A new clock waits for its start cue.
+pub fn MatchClock.new(direction: Direction, preset: Preset, now: Frames) -> MatchClock {
+  claim every later: Frames {
+    if now <= later { result.frames_run(later) == 0 }
+  }
+
+  MatchClock { direction, preset, is_running: false, cued_at: now, run_before_cue: 0 }
+}
+
+// Frames are kept across a stop, and not seconds, so stopping often loses no part of a second.
+pub fn MatchClock.frames_run(self, now: Frames) -> Frames {
+  require @cued_at <= now
+
+  if @is_running { @run_before_cue + (now - @cued_at) } else { @run_before_cue }
+}
+
+// Starts or stops the clock. A repeated cue makes no difference to what it shows.
+pub fn MatchClock.cue(edit self, is_running: Bool, now: Frames) {
+  require @cued_at <= now
+  claim @direction == old @direction and @preset == old @preset and @cued_at == now
+  claim every later: Frames {
+    if now <= later {
+      @frames_run(later) == (old self).frames_run(now) + if is_running { later - now } else { 0 }
+    }
+  }
+
+  // No cue makes the clock jump.
+  claim every rate: Rate { @reading(rate, now) == (old self).reading(rate, now) }
+
+  // A stopped clock shows exactly its value at the stop cue, for as long as it's left.
+  claim every rate: Rate, later: Frames {
+    if not is_running and now <= later { @reading(rate, later) == (old self).reading(rate, now) }
+  }
+
+  self = MatchClock { ..self, is_running, cued_at: now, run_before_cue: @frames_run(now) }
+}
+
+// The last digit changes once a whole tick has run, so a countdown shows 0 only when time is up.
+pub fn MatchClock.reading(self, rate: Rate, now: Frames) -> Reading {
+  require @cued_at <= now
+  claim never panics
+  claim result.has_minutes == @preset.has_minutes and result.has_tenths == @preset.has_tenths
+  claim match @direction {
+    :up => result.ticks == @preset.ticks + whole_ticks(@frames_run(now), rate, @preset.has_tenths)
+    :down => result.ticks
+      == max(@preset.ticks - whole_ticks(@frames_run(now), rate, @preset.has_tenths), 0)
+  }
+
+  ticks_run = @frames_run(now) * rate.seconds * @preset.ticks_per_second() / rate.frames
+  ticks = match @direction {
+    :up => @preset.ticks + ticks_run
+    :down => max(@preset.ticks - ticks_run, 0)
+  }
+
+  Reading { ..@preset, ticks }
+}
+
+spec fn whole_ticks(frames: Int, rate: Rate, has_tenths: Bool) -> Int {
+  tenths = frames * rate.seconds * 10 / rate.frames
+  if has_tenths { tenths } else { tenths / 10 }
+}
+
+pub spec fn is_not_backward(direction: Direction, earlier: Reading, later: Reading) -> Bool {
+  match direction {
+    :up => later.ticks >= earlier.ticks
+    :down => later.ticks <= earlier.ticks
+  }
+}
+
+pub proof fn never_counts_backward(clock: MatchClock, rate: Rate, earlier: Frames, later: Frames) {
+  require clock.cued_at <= earlier <= later
+  claim is_not_backward(clock.direction, clock.reading(rate, earlier), clock.reading(rate, later))
+}

@@ -1,0 +1,45 @@
+import ./readings
+
+fn started(direction: Direction, preset: Str, now: Frames) -> MatchClock {
+  var clock = MatchClock(direction, readings.parse(preset) else panic("it's a reading"), 0)
+  clock.cue(is_running: true, now)
+  clock
+}
+
+fn MatchClock.shown(self, frames: [Frames], rate: Rate = :fps_25) -> List<Text> {
+  frames.map(frame => @reading(rate, frame).text())
+}
+
+test "a clock changes once a whole second of frames has gone out since its cue" {
+  expect started(:down, "12:00", 7).shown([7, 31, 32, 57]) == ["12:00", "12:00", "11:59", "11:58"]
+  expect started(:up, "45:00", 7).shown([7, 31, 32, 57]) == ["45:00", "45:00", "45:01", "45:02"]
+}
+
+test "tenths needn't be a whole number of frames" {
+  expect started(:down, "5.0", 0).shown([0, 2, 3, 4, 5]) == ["5.0", "5.0", "4.9", "4.9", "4.8"]
+}
+
+test "a countdown reaches zero when time is up, and stays there" {
+  expect started(:down, "24", 0).shown([599, 600, 1 << 47]) == ["1", "0", "0"]
+}
+
+test "at 29.97, an hour is 107,893 frames and not 108,000" {
+  expect started(:up, "0:00", 0).shown([107_892, 107_893], :fps_29_97) == ["59:59", "60:00"]
+}
+
+test "a stopped clock keeps its value, and the part of a second that had run" {
+  var clock = started(:down, "24", 0)
+  clock.cue(is_running: false, 45)
+  expect clock.shown([45, 50, 1_000_000]) == ["23", "23", "23"]
+  clock.cue(is_running: true, 1000)
+  expect clock.shown([1000, 1004, 1005]) == ["23", "23", "22"]
+}
+
+test "a repeated cue changes nothing" {
+  var clock = started(:up, "0", 0)
+  clock.cue(is_running: true, 20)
+  expect clock.shown([24, 25]) == ["0", "1"]
+  clock.cue(is_running: false, 30)
+  clock.cue(is_running: false, 90)
+  expect clock.shown([90]) == ["1"]
+}
