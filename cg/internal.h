@@ -1,0 +1,38 @@
+/* What the library's own files share. */
+#ifndef CG_INTERNAL_H
+#define CG_INTERNAL_H
+
+#include <stdlib.h>
+#include "cg.h"
+
+/* One picture of a template's animation. Its first run of underscores is the field for the text. */
+typedef struct {
+  int32_t frames;
+  char *art;
+} cg_step;
+
+typedef enum { CG_LEFT, CG_CENTER, CG_RIGHT } cg_alignment;
+
+typedef struct {
+  char *name;
+  int32_t column, row;
+  cg_alignment alignment;
+  cg_step *steps; /* There's at least one. */
+  size_t step_count;
+  int64_t loop_frames; /* The sum of the steps' frames. */
+} cg_template;
+
+struct cg_templates {
+  int32_t columns, rows;
+  cg_template *items;
+  size_t count;
+};
+
+const cg_template *cg_find_template(const cg_templates *templates, const char *name);
+
+static inline void *cg_allocated(void *memory) {
+  if (!memory) abort();
+  return memory;
+}
+
+#endif
