@@ -1,12 +1,15 @@
 // The glue between renderer.stet and the library in cg/.
 // files: cg
-// cc: -Icg cg/templates.c
+// cc: -Icg cg/templates.c cg/screen.c
+#include <pthread.h>
 #include <stdlib.h>
 #include "cg.h"
 #include "stet.h"
 
 struct Renderer {
   cg_templates *templates;
+  cg_screen *screen;
+  pthread_mutex_t lock;  // The glue may be called on any thread, and the library isn't thread-safe.
 };
 
 static StetOutcome renderer_Renderer_open(Text template_file, StetOutcome ok(Renderer *result)) {
@@ -20,11 +23,14 @@ static StetOutcome renderer_Renderer_open(Text template_file, StetOutcome ok(Ren
 
   Renderer *self = malloc(sizeof *self);
   if (!self) abort();
-  *self = (Renderer){.templates = templates};
+  *self = (Renderer){.templates = templates, .screen = cg_new_screen(templates)};
+  pthread_mutex_init(&self->lock, NULL);
   return ok(self);
 }
 
 static void renderer_free_Renderer(Renderer *self) {
+  pthread_mutex_destroy(&self->lock);
+  cg_free_screen(self->screen);
   cg_free_templates(self->templates);
   free(self);
 }
@@ -34,4 +40,56 @@ static TextList renderer_Renderer_template_names(Renderer *self) {
   for (size_t i = 0; i < cg_template_count(self->templates); i++)
     stet_push(&names, stet_string(cg_template_name(self->templates, i)));
   return names;
+}
+
+static void lock(Renderer *self) { pthread_mutex_lock(&self->lock); }
+
+static StetOutcome unlock_with(Renderer *self, cg_status status, StetOutcome ok(void)) {
+  pthread_mutex_unlock(&self->lock);
+  switch (status) {
+    case CG_OK: return ok();
+    case CG_NO_SUCH_TEMPLATE: return fail_with_Refusal(Refusal_no_such_template);
+    case CG_NO_SUCH_LAYER: return fail_with_Refusal(Refusal_no_such_layer);
+  }
+  abort();
+}
+
+static StetOutcome renderer_Renderer_build(Renderer *self, Text layer, Text template, StetOutcome ok(void)) {
+  lock(self);
+  return unlock_with(self, cg_build(self->screen, layer.data, template.data), ok);
+}
+
+static StetOutcome renderer_Renderer_set_text(Renderer *self, Text layer, Text text, StetOutcome ok(void)) {
+  lock(self);
+  return unlock_with(self, cg_set_text(self->screen, layer.data, text.data), ok);
+}
+
+static StetOutcome renderer_Renderer_set_frame(Renderer *self, Text layer, int64_t frame, StetOutcome ok(void)) {
+  lock(self);
+  return unlock_with(self, cg_set_frame(self->screen, layer.data, (uint64_t)frame), ok);
+}
+
+static StetOutcome renderer_Renderer_take_on(Renderer *self, Text layer, StetOutcome ok(void)) {
+  lock(self);
+  return unlock_with(self, cg_take_on(self->screen, layer.data), ok);
+}
+
+static StetOutcome renderer_Renderer_take_off(Renderer *self, Text layer, StetOutcome ok(void)) {
+  lock(self);
+  return unlock_with(self, cg_take_off(self->screen, layer.data), ok);
+}
+
+static StetOutcome renderer_Renderer_draw(Renderer *self, StetOutcome ok(Text result)) {
+  lock(self);
+  char *data;
+  size_t size;
+  FILE *output = open_memstream(&data, &size);
+  if (!output) abort();
+  cg_draw(self->screen, output);
+  pthread_mutex_unlock(&self->lock);
+  if (ferror(output) || fclose(output) != 0) abort();
+
+  Text picture = stet_text(data, size);
+  free(data);
+  return ok(picture);
 }

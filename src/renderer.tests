@@ -52,3 +52,75 @@ test "a template's steps are checked" {
     expect load_error("screen 9 1\ntemplate a 0 0 left\n{rest}") == error
   }
 }
+
+const small = """
+  screen 10 2
+  template left 0 0 left
+    step 1 "[_____]"
+  template center 0 0 center
+    step 1 "[_____]"
+  template right 0 0 right
+    step 1 "[_____]"
+  template badge 2 0 left
+    step 1 "< >"
+  template spinner 7 1 left
+    step 2 "/_"
+    step 3 "-_"
+  """
+
+fn Renderer.air(self, layer: Str, template: Str, text: Str) {
+  expect @build(layer, template) is :ok and @set_text(layer, text) is :ok and @take_on(layer) is :ok
+}
+
+fn Renderer.picture(self) -> Text {
+  :ok(picture) = @draw() else panic("it draws")
+  picture
+}
+
+test "text is aligned in its field, a character to a cell" {
+  (template, row) = each(("left", "[Mál  ]"), ("center", "[ Mál ]"), ("right", "[  Mál]"))
+  renderer = Renderer.open(small)
+  renderer.air("name", template, "Mál")
+  expect renderer.picture() == "{row}\n\n"
+}
+
+test "a field grows to fit its text, as far as the screen's edge" {
+  (text, row) = each(("120:00", "[120:00]"), ("ééééééééééé", "[ééééééééé"))
+  renderer = Renderer.open(small)
+  renderer.air("name", "right", text)
+  expect renderer.picture() == "{row}\n\n"
+}
+
+test "the layer that went on air last is on top" {
+  renderer = Renderer.open(small)
+  renderer.air("name", "left", "abcde")
+  renderer.air("badge", "badge", "no field")
+  expect renderer.picture() == "[a< >e]\n\n"
+  expect renderer.take_on("name") is :ok and renderer.picture() == "[abcde]\n\n"
+  expect renderer.take_off("name") is :ok and renderer.picture() == "  < >\n\n"
+}
+
+test "a layer that's built again is off air, with no text" {
+  renderer = Renderer.open(small)
+  renderer.air("name", "left", "abc")
+  expect renderer.build("name", "right") is :ok and renderer.picture() == "\n\n"
+  expect renderer.take_on("name") is :ok and renderer.picture() == "[     ]\n\n"
+}
+
+test "a layer's frame chooses the step of its looping animation" {
+  renderer = Renderer.open(small)
+  renderer.air("sponsor", "spinner", "x")
+  for (frame, art) in [(0, "/"), (1, "/"), (2, "-"), (4, "-"), (5, "/"), (1 << 47, "-")] {
+    expect renderer.set_frame("sponsor", frame) is :ok
+    expect renderer.picture() == "\n       {art}x\n"
+  }
+}
+
+test "names that the renderer doesn't know are refused" {
+  renderer = Renderer.open(small)
+  expect renderer.build("a", "nothing") is :failed(:no_such_template)
+  expect renderer.set_text("a", "") is :failed(:no_such_layer)
+  expect renderer.set_frame("a", 0) is :failed(:no_such_layer)
+  expect renderer.take_on("a") is :failed(:no_such_layer)
+  expect renderer.take_off("a") is :failed(:no_such_layer)
+}

@@ -1,0 +1,161 @@
+/* Keeps the layers, and draws those that are on air. */
+#define _POSIX_C_SOURCE 200809L
+#include <stdbool.h>
+#include <string.h>
+#include "internal.h"
+
+typedef struct {
+  char *name, *text;
+  const cg_template *template;
+  uint64_t frame;
+  bool is_on_air;
+} cg_layer;
+
+struct cg_screen {
+  const cg_templates *templates;
+  cg_layer *layers; /* They're drawn in this order, so the last is on top. */
+  size_t layer_count;
+};
+
+cg_screen *cg_new_screen(const cg_templates *templates) {
+  cg_screen *screen = cg_allocated(calloc(1, sizeof *screen));
+  screen->templates = templates;
+  return screen;
+}
+
+void cg_free_screen(cg_screen *screen) {
+  for (size_t i = 0; i < screen->layer_count; i++) {
+    free(screen->layers[i].name);
+    free(screen->layers[i].text);
+  }
+  free(screen->layers);
+  free(screen);
+}
+
+static cg_layer *find_layer(cg_screen *screen, const char *name) {
+  for (size_t i = 0; i < screen->layer_count; i++)
+    if (strcmp(screen->layers[i].name, name) == 0) return &screen->layers[i];
+  return NULL;
+}
+
+cg_status cg_build(cg_screen *screen, const char *name, const char *template_name) {
+  const cg_template *template = cg_find_template(screen->templates, template_name);
+  if (!template) return CG_NO_SUCH_TEMPLATE;
+
+  cg_layer *layer = find_layer(screen, name);
+  if (layer) {
+    free(layer->name);
+    free(layer->text);
+  } else {
+    screen->layers = cg_allocated(realloc(screen->layers, (screen->layer_count + 1) * sizeof *layer));
+    layer = &screen->layers[screen->layer_count++];
+  }
+  *layer = (cg_layer){.name = cg_allocated(strdup(name)), .text = cg_allocated(strdup("")), .template = template};
+  return CG_OK;
+}
+
+cg_status cg_set_text(cg_screen *screen, const char *name, const char *text) {
+  cg_layer *layer = find_layer(screen, name);
+  if (!layer) return CG_NO_SUCH_LAYER;
+  free(layer->text);
+  layer->text = cg_allocated(strdup(text));
+  return CG_OK;
+}
+
+cg_status cg_set_frame(cg_screen *screen, const char *name, uint64_t frame) {
+  cg_layer *layer = find_layer(screen, name);
+  if (!layer) return CG_NO_SUCH_LAYER;
+  layer->frame = frame;
+  return CG_OK;
+}
+
+cg_status cg_take_on(cg_screen *screen, const char *name) {
+  cg_layer *layer = find_layer(screen, name);
+  if (!layer) return CG_NO_SUCH_LAYER;
+  cg_layer taken = *layer, *top = &screen->layers[screen->layer_count - 1];
+  memmove(layer, layer + 1, (size_t)(top - layer) * sizeof *layer);
+  *top = taken;
+  top->is_on_air = true;
+  return CG_OK;
+}
+
+cg_status cg_take_off(cg_screen *screen, const char *name) {
+  cg_layer *layer = find_layer(screen, name);
+  if (!layer) return CG_NO_SUCH_LAYER;
+  layer->is_on_air = false;
+  return CG_OK;
+}
+
+/* A cell points at its character, in a layer's art or text, and is NULL if it's blank. A pen fills
+ * the cells of a row from left to right, and drops what's past the edge. */
+typedef const char *cg_cell;
+typedef struct {
+  cg_cell *next, *end;
+} cg_pen;
+
+static size_t character_size(const char *character) {
+  size_t size = 1;
+  while ((character[size] & 0xc0) == 0x80) size++;
+  return size;
+}
+
+static size_t character_count(const char *text) {
+  size_t count = 0;
+  for (; *text; text += character_size(text)) count++;
+  return count;
+}
+
+static void put_text(cg_pen *pen, const char *text, size_t size) {
+  for (size_t at = 0; at < size && pen->next < pen->end; at += character_size(text + at))
+    *pen->next++ = text[at] == ' ' ? NULL : text + at;
+}
+
+static void put_blanks(cg_pen *pen, size_t count) {
+  for (; count > 0 && pen->next < pen->end; count--) *pen->next++ = NULL;
+}
+
+static const char *art_at(const cg_template *template, uint64_t frame) {
+  int64_t rest = (int64_t)(frame % (uint64_t)template->loop_frames);
+  const cg_step *step = template->steps;
+  while (rest >= step->frames) rest -= step++->frames;
+  return step->art;
+}
+
+/* The field grows to fit its text, since a score or a clock that's cut short would be wrong. */
+static void put_layer(cg_pen *pen, const cg_layer *layer) {
+  const char *art = art_at(layer->template, layer->frame);
+  const char *field = art + strcspn(art, "_");
+  put_text(pen, art, (size_t)(field - art));
+  if (!*field) return;
+
+  size_t width = strspn(field, "_"), needed = character_count(layer->text);
+  size_t spare = width > needed ? width - needed : 0;
+  cg_alignment alignment = layer->template->alignment;
+  size_t before = alignment == CG_LEFT ? 0 : alignment == CG_CENTER ? spare / 2 : spare;
+  put_blanks(pen, before);
+  put_text(pen, layer->text, strlen(layer->text));
+  put_blanks(pen, spare - before);
+  put_text(pen, field + width, strlen(field + width));
+}
+
+static void write_row(const cg_cell *cells, size_t count, FILE *output) {
+  while (count > 0 && !cells[count - 1]) count--;
+  for (size_t i = 0; i < count; i++) {
+    if (cells[i]) fwrite(cells[i], 1, character_size(cells[i]), output);
+    else putc(' ', output);
+  }
+  putc('\n', output);
+}
+
+void cg_draw(const cg_screen *screen, FILE *output) {
+  size_t columns = (size_t)screen->templates->columns, rows = (size_t)screen->templates->rows;
+  cg_cell *cells = cg_allocated(calloc(columns * rows, sizeof *cells));
+  for (size_t i = 0; i < screen->layer_count; i++) {
+    const cg_layer *layer = &screen->layers[i];
+    if (!layer->is_on_air) continue;
+    cg_cell *row = cells + (size_t)layer->template->row * columns;
+    put_layer(&(cg_pen){.next = row + layer->template->column, .end = row + columns}, layer);
+  }
+  for (size_t row = 0; row < rows; row++) write_row(cells + row * columns, columns, output);
+  free(cells);
+}
