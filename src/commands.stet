@@ -1,0 +1,66 @@
+// The operator's commands and the clocks' cues, one to a line.
+
+import ./clocks { Direction }
+import ./readings { Preset }
+
+pub data Command { layer: Text, action: Action }
+
+pub type Action =
+  | build(template: Text)
+  | set_text(Text)
+  | set_clock(Direction, Preset)
+  | start
+  | stop
+  | take_on
+  | take_off
+
+pub table Mistake   | message: LogLine {
+  not_utf8          | "the line isn't UTF-8"
+  control_character | "the line has a control character"
+  unknown_command   | "expected layer, text, clock, start, stop, on or off, and a layer's name"
+  bad_layer         | "expected layer NAME TEMPLATE"
+  bad_clock         | "expected clock LAYER up|down TIME, with a time like 12:00, 24 or 4.9"
+  extra_words       | "expected nothing after the layer's name"
+}
+
+// Returns none for a blank line or a comment.
+pub fn parse(bytes: [u8]) -> Command? {
+  trimmed = bytes.trim()
+  if trimmed.is_empty() or trimmed.starts_with("#") { return none }
+  line = trimmed.utf8() else fail Mistake.not_utf8
+  for character in line.chars {
+    if character.is_unsafe_to_print() { fail Mistake.control_character }
+  }
+
+  (verb, after_verb) = next_word(line)
+  (layer, rest) = next_word(after_verb)
+  if layer.is_empty() { fail Mistake.unknown_command }
+  Command { layer, action: parse_action(verb, rest) }
+}
+
+fn next_word(text: Str) -> (Str, Str) {
+  (word, rest) = text.cut(' ')
+  (word, (rest else "").trim_start())
+}
+
+fn parse_action(verb: Str, rest: Str) -> Action {
+  words = rest.words().list()
+  match verb {
+    "layer" => {
+      [template] = words else fail Mistake.bad_layer
+      :build(template)
+    }
+    "text" => :set_text(rest)
+    "clock" => {
+      [way, time] = words else fail Mistake.bad_clock
+      direction = Direction.from_name(way) else fail Mistake.bad_clock
+      :set_clock(direction, readings.parse(time) else fail Mistake.bad_clock)
+    }
+    "start" | "stop" | "on" | "off" if not words.is_empty() => fail Mistake.extra_words
+    "start" => :start
+    "stop" => :stop
+    "on" => :take_on
+    "off" => :take_off
+    else => fail Mistake.unknown_command
+  }
+}

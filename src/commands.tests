@@ -1,0 +1,28 @@
+test "each command is read" {
+  shot_clock = readings.Reading { ticks: 24, has_minutes: false, has_tenths: false }
+  expect parse("layer a sponsor") == Command { layer: "a", action: :build("sponsor") }
+  expect parse("clock a down 24") == Command { layer: "a", action: :set_clock(:down, shot_clock) }
+  expect parse("clock a up 24") == Command { layer: "a", action: :set_clock(:up, shot_clock) }
+  expect parse("start a") == Command { layer: "a", action: :start }
+  expect parse("stop a") == Command { layer: "a", action: :stop }
+  expect parse("on a") == Command { layer: "a", action: :take_on }
+  expect parse("  off   a ") == Command { layer: "a", action: :take_off }
+}
+
+test "text is the rest of the line, and may be empty" {
+  expect parse("text a  Málaga  #1 ") == Command { layer: "a", action: :set_text("Málaga  #1") }
+  expect parse("text a") == Command { layer: "a", action: :set_text("") }
+}
+
+test "blank lines and comments are skipped" {
+  expect parse(each("", " \t", "# second half")) is none
+}
+
+test "a mistake is named" {
+  expect parse(concat(["text a ", [0xff]])) fails Mistake.not_utf8
+  expect parse(each("text a b\0c", "text a \u{1b}[2J", "on\ta")) fails Mistake.control_character
+  expect parse(each("on", "text", "show a")) fails Mistake.unknown_command
+  expect parse(each("layer a", "layer a b c")) fails Mistake.bad_layer
+  expect parse(each("clock a 24", "clock a back 24", "clock a up 1:99")) fails Mistake.bad_clock
+  expect parse("stop game shot") fails Mistake.extra_words
+}
