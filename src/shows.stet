@@ -1,0 +1,108 @@
+// What should be on air. This is the only record of it, so the renderer holds nothing that can't
+// be put back.
+
+import ./clocks { MatchClock }
+import ./commands { Command }
+import ./frames { Frames, Rate }
+
+// A layer as the renderer should have it on one frame.
+pub data LayerState { name: Text, template: Text, text: Text, frame: Frames }
+
+type Content = text(Text) | clock(MatchClock)
+type Layer { template: Text, content: Content = :text("") }
+
+pub type Show {
+  rate: Rate,
+  templates: Set<Text>,
+  pub readonly now: Frames = 0,
+  layers: Map<Text, Layer> = Map(),
+  on_air_since: Map<Text, Frames> = Map(),  // In stacking order, from the bottom.
+}
+  claim every name, since in @on_air_since { @layers.has(name) and since <= @now }
+  claim every _, layer in @layers {
+    if layer.content is :clock(clock) { clock.cued_at <= @now }
+  }
+
+pub table Refusal  | message: LogLine {
+  no_such_template | "there's no template with that name"
+  no_such_layer    | "there's no layer with that name"
+  layer_exists     | "there's a layer with that name already"
+  not_a_clock      | "that layer has no clock"
+  clock_is_running | "that layer's clock is running, so stop it first"
+}
+
+pub fn Show.new(rate: Rate, templates: [Text]) -> Show {
+  Show { rate, templates: Set.of(templates) }
+}
+
+spec fn Show.clock_of(self, name: Text) -> MatchClock? {
+  if @layers.get(name) is some(layer) and layer.content is :clock(clock) { clock } else { none }
+}
+
+pub fn Show.advance(edit self, now: Frames) {
+  require @now <= now
+
+  @now = now
+}
+
+pub fn Show.apply(edit self, command: Command) {
+  claim if fails { identical(self, old self) }
+
+  // No command takes a running clock away, turns it around or makes it jump.
+  claim every layer_name: Text {
+    if (old self).clock_of(layer_name) is some(earlier) and earlier.is_running {
+      @clock_of(layer_name) is some(later)
+        and later.direction == earlier.direction
+        and later.reading(@rate, @now) == earlier.reading(old @rate, old @now)
+    }
+  }
+
+  name = command.layer
+  match command.action {
+    :build(template) => {
+      if @layers.has(name) { fail Refusal.layer_exists }
+      if not @templates.has(template) { fail Refusal.no_such_template }
+      @layers[name] = Layer { template }
+    }
+    :set_text(text) => @replace_content(name, :text(text))
+    :set_clock(direction, preset) =>
+      @replace_content(name, :clock(MatchClock(direction, preset, @now)))
+    :start => @cue(name, is_running: true)
+    :stop => @cue(name, is_running: false)
+    :take_on => {
+      if not @layers.has(name) { fail Refusal.no_such_layer }
+      if not @on_air_since.has(name) { @on_air_since[name] = @now }
+    }
+    :take_off => {
+      if not @layers.has(name) { fail Refusal.no_such_layer }
+      @on_air_since.retain((other, _) => other != name)
+    }
+  }
+}
+
+fn Show.replace_content(edit self, name: Str, take content: Content) {
+  proved require if content is :clock(clock) { clock.cued_at <= @now }
+
+  edit layer = @layers.get(name) else fail Refusal.no_such_layer
+  if layer.content is :clock(clock) and clock.is_running { fail Refusal.clock_is_running }
+  layer.content = content
+}
+
+fn Show.cue(edit self, name: Str, is_running: Bool) {
+  edit layer = @layers.get(name) else fail Refusal.no_such_layer
+  :clock(clock) = edit layer.content else fail Refusal.not_a_clock
+  clock.cue(is_running, @now)
+}
+
+// Returns the layers that are on air now, from the bottom of the stack to the top.
+pub fn Show.on_air(self) -> List<LayerState> {
+  @on_air_since.map((name, since) => {
+    layer = @layers.get(name) else panic("only a layer that was built goes on air")
+    (text, frame) = match layer.content {
+      :text(fixed) => (copy fixed, @now - since)
+      :clock(clock) => (clock.reading(@rate, @now).text(), clock.frames_run(@now))
+    }
+
+    LayerState { name, template: layer.template, text, frame }
+  })
+}

@@ -1,0 +1,103 @@
+import ./commands { Action }
+import ./clocks { Direction }
+import ./readings { Reading }
+
+fn Show.run(edit self, frame: Frames, lines: Str) {
+  @advance(frame)
+  for line in lines.split(';') { @apply(commands.parse(line) else panic("it's a command")) }
+}
+
+fn Show.at(edit self, frame: Frames) -> Text {
+  @advance(frame)
+  @on_air().map(layer => "{layer.name}={layer.text}@{layer.frame}").join(" ")
+}
+
+fn three_layers() -> Show {
+  var show = Show(:fps_25, ["t"])
+  show.run(0, "layer a t; layer b t; layer c t")
+  show
+}
+
+test "layers stack in the order that they went on air, and count their frames from then" {
+  var show = three_layers()
+  show.run(10, "text a Ann; on c; on a; on b")
+  expect show.at(15) == "c=@5 a=Ann@5 b=@5"
+  show.run(20, "off c; off c; on a")
+  expect show.at(20) == "a=Ann@10 b=@10"
+  show.run(30, "on c")
+  expect show.at(31) == "a=Ann@21 b=@21 c=@1"
+}
+
+test "a clock runs whether or not it's on air, and its layer's frame follows it" {
+  var show = three_layers()
+  show.run(10, "clock a down 12:00; start a")
+  show.run(60, "on a")
+  expect show.at(60) == "a=11:58@50"
+  show.run(90, "stop a")
+  expect show.at(9000) == "a=11:57@80"
+}
+
+test "a shot clock is reset by stopping it first" {
+  var show = three_layers()
+  show.run(0, "clock a down 24; on a; start a")
+  expect show.run(100, each("clock a down 24", "text a 24")) fails Refusal.clock_is_running
+  expect show.at(100) == "a=20@100"
+  show.run(100, "stop a; clock a down 14; start a")
+  expect show.at(125) == "a=13@25"
+}
+
+test "a command that makes no sense is refused" {
+  var show = three_layers()
+  expect show.run(0, "layer a t") fails Refusal.layer_exists
+  expect show.run(0, "layer d u") fails Refusal.no_such_template
+  expect show.run(0, each("start a", "stop a")) fails Refusal.not_a_clock
+  expect show.run(
+    0,
+    each("on d", "off d", "text d", "clock d up 0", "start d"),
+  ) fails Refusal.no_such_layer
+}
+
+type Step = start | stop | take_on | take_off | wait(u8)
+
+// The model ticks: each frame that it runs adds a frame's time, and whole seconds are carried.
+test "a clock agrees with one that's ticked a frame at a time" (
+  rate: Rate,
+  direction: Direction,
+  preset: u8,
+  steps: List<Step>,
+) {
+  var show = Show(rate, ["t"])
+  show.run(0, "layer a t; clock a {direction.name} {preset}")
+  var now = 0, seconds = Int(preset), part = 0, run = 0, is_running = false, is_on_air = false
+  for step in steps {
+    match step {
+      :start => {
+        show.run(now, "start a")
+        is_running = true
+      }
+      :stop => {
+        show.run(now, "stop a")
+        is_running = false
+      }
+      :take_on => {
+        show.run(now, "on a")
+        is_on_air = true
+      }
+      :take_off => {
+        show.run(now, "off a")
+        is_on_air = false
+      }
+      :wait(count) => for _ in 0..count {
+        now += 1
+        if not is_running { continue }
+        run += 1
+        part += rate.seconds
+        if part < rate.frames { continue }
+        part -= rate.frames
+        if direction is :up { seconds += 1 } else if seconds > 0 { seconds -= 1 }
+      }
+    }
+
+    expect show.at(now) == if is_on_air { "a={seconds}@{run}" } else { "" }
+  }
+}
