@@ -8,6 +8,10 @@ import ./frames { Frames, Rate }
 // A layer as the renderer should have it on one frame.
 pub data LayerState { name: Text, template: Text, text: Text, frame: Frames }
 
+pub fn LayerState.is_same_layer(self, other: LayerState) -> Bool {
+  @name == other.name and @template == other.template
+}
+
 type Content = text(Text) | clock(MatchClock)
 type Layer { template: Text, content: Content = :text("") }
 

@@ -1,0 +1,48 @@
+// Brings the renderer into line with the show, a frame at a time.
+
+import ./renderer { Renderer }
+import ./shows { LayerState }
+
+// A call wasn't carried out, so what the renderer holds is no longer known.
+pub data OutOfStep {}
+
+// Changes the renderer's layers from `held` to `wanted`, and returns its picture. It only draws at
+// the end, so viewers never see part of a change.
+pub fn draw_frame(renderer: Renderer, held: [LayerState], wanted: [LayerState]) -> Text {
+  // A layer can only go on top, so all those above the first difference go on air again.
+  kept = shared_depth(held, wanted)
+  for layer in held[kept..] {
+    if renderer.take_off(layer.name) is not :ok { fail OutOfStep {} }
+  }
+
+  for depth in 0..kept { update(renderer, held[depth], wanted[depth]) }
+  for layer in wanted[kept..] { put_on_air(renderer, layer) }
+  :ok(picture) = renderer.draw() else fail OutOfStep {}
+  picture
+}
+
+// Counts the layers at the bottom that are the same in both stacks.
+fn shared_depth(a: [LayerState], b: [LayerState]) -> Size {
+  claim result <= a.size and result <= b.size
+
+  var depth = 0
+  while depth < min(a.size, b.size) and a[depth].is_same_layer(b[depth]) { depth += 1 }
+  depth
+}
+
+fn update(renderer: Renderer, held: LayerState, wanted: LayerState) {
+  if wanted.text != held.text and renderer.set_text(wanted.name, wanted.text) is not :ok {
+    fail OutOfStep {}
+  }
+
+  if wanted.frame != held.frame and renderer.set_frame(wanted.name, wanted.frame) is not :ok {
+    fail OutOfStep {}
+  }
+}
+
+fn put_on_air(renderer: Renderer, layer: LayerState) {
+  if renderer.build(layer.name, layer.template) is not :ok { fail OutOfStep {} }
+  if renderer.set_text(layer.name, layer.text) is not :ok { fail OutOfStep {} }
+  if renderer.set_frame(layer.name, layer.frame) is not :ok { fail OutOfStep {} }
+  if renderer.take_on(layer.name) is not :ok { fail OutOfStep {} }
+}
