@@ -1,14 +1,43 @@
-// Brings the renderer into line with the show, a frame at a time.
+// Brings the renderer into line with the show, a frame at a time, and again after a crash.
 
+import tasks
 import ./renderer { Renderer }
 import ./shows { LayerState }
 
 // A call wasn't carried out, so what the renderer holds is no longer known.
-pub data OutOfStep {}
+data OutOfStep {}
+
+pub type Playout {
+  held: List<LayerState>? = none,  // What the renderer has on air, if that's known.
+}
+
+pub fn Playout.new() -> Playout { Playout {} }
+
+// Returns the picture of these layers, or none if the renderer has crashed. The next call then puts
+// back what's wanted by that time, and not what was there at the crash.
+pub fn Playout.draw(edit self, renderer: Renderer, take wanted: List<LayerState>) -> Text? {
+  held = @held.take()
+
+  // A crash in the middle of a call is a panic here. One between calls gets the next one refused.
+  picture = tasks.isolated(() => match held {
+    some(layers) => draw_frame(renderer, layers, wanted)
+    none => restore(renderer, wanted)
+  }) catch _ {
+    return none
+  }
+
+  @held = wanted
+  picture
+}
+
+fn restore(renderer: Renderer, wanted: [LayerState]) -> Text {
+  if renderer.reset() is not :ok { fail OutOfStep {} }
+  draw_frame(renderer, [], wanted)
+}
 
 // Changes the renderer's layers from `held` to `wanted`, and returns its picture. It only draws at
 // the end, so viewers never see part of a change.
-pub fn draw_frame(renderer: Renderer, held: [LayerState], wanted: [LayerState]) -> Text {
+fn draw_frame(renderer: Renderer, held: [LayerState], wanted: [LayerState]) -> Text {
   // A layer can only go on top, so all those above the first difference go on air again.
   kept = shared_depth(held, wanted)
   for layer in held[kept..] {

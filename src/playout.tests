@@ -1,4 +1,8 @@
-// These tests draw with the real C library.
+// These tests draw with the real C library. A test can't outlive that really crashing, so
+// test/crashes.py does the killing, and these stand in for what the keeper sees of it.
+
+import sim
+import ./renderer { Graphics }
 
 // The layers overlap, so a picture shows their order as well as their texts and frames.
 const templates = """
@@ -20,19 +24,21 @@ fn layer(name: Str, text: Str, frame: u8) -> LayerState {
 
 test "a frame sends only what has changed" {
   renderer = Renderer.open(templates)
+  var playout = Playout()
   first = [layer("long", "1", 0), layer("short", "2", 0)]
   second = [layer("long", "1", 1), layer("short", "3", 0)]
-  expect draw_frame(renderer, [], first) == "a1..c2==....\n"
-  expect draw_frame(renderer, first, second) == "A1..c3==....\n"
+  expect playout.draw(renderer, first) == "a1..c2==....\n"
+  expect playout.draw(renderer, second) == "A1..c3==....\n"
   expect Renderer.take_on.calls.size == 2
   expect Renderer.set_text.calls.size == 3 and Renderer.set_frame.calls.size == 3
 }
 
 test "taking a layer off leaves the others in their order" {
   renderer = Renderer.open(templates)
+  var playout = Playout()
   all = [layer("long", "1", 0), layer("middle", "2", 0), layer("short", "3", 0)]
-  expect draw_frame(renderer, [], all) == "a1b2c3==--..\n"
-  expect draw_frame(renderer, all, [all[0], all[2]]) == "a1..c3==....\n"
+  expect playout.draw(renderer, all) == "a1b2c3==--..\n"
+  expect playout.draw(renderer, [all[0], all[2]]) == "a1..c3==....\n"
 }
 
 table Template | column: Size | art: Str {
@@ -69,10 +75,90 @@ fn painted(stack: [LayerState]) -> Text {
 
 test "each picture is the wanted one, whatever came before" (frames: List<List<Placement>>) {
   renderer = Renderer.open(templates)
-  var held = List<LayerState>()
+  var playout = Playout()
   for placements in frames {
     wanted = stack_of(placements)
-    expect draw_frame(renderer, held, wanted) == painted(wanted)
-    held = wanted
+    expect playout.draw(renderer, wanted) == painted(wanted)
   }
+}
+
+// The calls at which a crash can come to light.
+type Call = take_off | build | set_text | set_frame | take_on | draw
+
+fn refuse_next(call: Call) {
+  match call {
+    :take_off => Renderer.take_off.answer_next(:failed(:needs_reset))
+    :build => Renderer.build.answer_next(:failed(:needs_reset))
+    :set_text => Renderer.set_text.answer_next(:failed(:needs_reset))
+    :set_frame => Renderer.set_frame.answer_next(:failed(:needs_reset))
+    :take_on => Renderer.take_on.answer_next(:failed(:needs_reset))
+    :draw => Renderer.draw.answer_next(:failed(:needs_reset))
+  }
+}
+
+test "after a restart, the layers are back in their order, each with its text set first" {
+  renderer = Renderer.open(templates)
+  var playout = Playout()
+  expect playout.draw(renderer, [layer("long", "1", 0), layer("short", "1", 0)]) is not none
+
+  refuse_next(each(Call.all))
+  expect playout.draw(renderer, [layer("long", "2", 1), layer("middle", "2", 1)]) is none
+  calls_before = Renderer.take_on.calls.size
+  wanted = [layer("long", "3", 2), layer("middle", "4", 3), layer("short", "5", 4)]
+  expect playout.draw(renderer, wanted) == "a3B4c5==--..\n"
+
+  expect Renderer.take_on.calls[calls_before..].map(call => call.args.layer)
+    == ["long", "middle", "short"]
+  expect before Renderer.take_on(layer: name) {
+    after Renderer.reset returned :ok { Renderer.set_text(layer: name) returned :ok }
+  }
+}
+
+test "a restore whose reset is refused goes no further" {
+  renderer = Renderer.open(templates)
+  var playout = Playout()
+  Renderer.reset.answer_next(:failed(:needs_reset))
+  expect playout.draw(renderer, [layer("long", "1", 0)]) is none
+  expect Renderer.take_on never called
+}
+
+// Crashes as the top layer goes on air, with the others already there.
+type CrashingGraphics {}
+
+CrashingGraphics is Graphics {
+  forward open, template_names, reset, build, set_text, set_frame, take_off, draw
+
+  fn take_on(self, target: Renderer, name: Str) -> Renderer.take_on {
+    if name == "short" { panic("the library's process ended") }
+    target.take_on(name)
+  }
+}
+
+test "the renderer may crash again while it's being restored" {
+  sim.allow_panics(2)
+  renderer = Renderer.open(templates)
+  var playout = Playout()
+  stack = [layer("long", "1", 0), layer("middle", "2", 0), layer("short", "3", 0)]
+  expect playout.draw(renderer, stack[..1]) is not none
+  with Graphics = CrashingGraphics {} {
+    expect playout.draw(renderer, stack) is none
+    expect playout.draw(renderer, stack) is none
+  }
+
+  expect playout.draw(renderer, [stack[2]]) == "    c3==\n"
+  expect playout.draw(renderer, stack) == "a1b2c3==--..\n"
+}
+
+test "whichever calls or replies are lost, a picture is right or there's none" {
+  renderer = Renderer.open(templates)
+  var playout = Playout()
+  all = [layer("long", "1", 0), layer("middle", "2", 0), layer("short", "3", 0)]
+  last = [layer("long", "4", 1), layer("short", "5", 1)]
+  simulate(() => {
+    for wanted in [copy all[..], copy all[1..], copy all[..], copy last[..]] {
+      if playout.draw(renderer, wanted) is some(picture) { expect picture == painted(wanted) }
+    }
+  })
+
+  expect playout.draw(renderer, last) == painted(last)
 }

@@ -8,7 +8,7 @@
 
 struct Renderer {
   cg_templates *templates;
-  cg_screen *screen;
+  cg_screen *screen;     // NULL until the first reset.
   pthread_mutex_t lock;  // The glue may be called on any thread, and the library isn't thread-safe.
 };
 
@@ -23,14 +23,14 @@ static StetOutcome renderer_Renderer_open(Text template_file, StetOutcome ok(Ren
 
   Renderer *self = malloc(sizeof *self);
   if (!self) abort();
-  *self = (Renderer){.templates = templates, .screen = cg_new_screen(templates)};
+  *self = (Renderer){.templates = templates};
   pthread_mutex_init(&self->lock, NULL);
   return ok(self);
 }
 
 static void renderer_free_Renderer(Renderer *self) {
   pthread_mutex_destroy(&self->lock);
-  cg_free_screen(self->screen);
+  if (self->screen) cg_free_screen(self->screen);
   cg_free_templates(self->templates);
   free(self);
 }
@@ -42,7 +42,21 @@ static TextList renderer_Renderer_template_names(Renderer *self) {
   return names;
 }
 
-static void lock(Renderer *self) { pthread_mutex_lock(&self->lock); }
+static StetOutcome renderer_Renderer_reset(Renderer *self, StetOutcome ok(void)) {
+  pthread_mutex_lock(&self->lock);
+  if (self->screen) cg_free_screen(self->screen);
+  self->screen = cg_new_screen(self->templates);
+  pthread_mutex_unlock(&self->lock);
+  return ok();
+}
+
+// Returns false, without the lock, if there's no screen yet.
+static bool lock_screen(Renderer *self) {
+  pthread_mutex_lock(&self->lock);
+  if (self->screen) return true;
+  pthread_mutex_unlock(&self->lock);
+  return false;
+}
 
 static StetOutcome unlock_with(Renderer *self, cg_status status, StetOutcome ok(void)) {
   pthread_mutex_unlock(&self->lock);
@@ -55,32 +69,32 @@ static StetOutcome unlock_with(Renderer *self, cg_status status, StetOutcome ok(
 }
 
 static StetOutcome renderer_Renderer_build(Renderer *self, Text layer, Text template, StetOutcome ok(void)) {
-  lock(self);
+  if (!lock_screen(self)) return fail_with_Refusal(Refusal_needs_reset);
   return unlock_with(self, cg_build(self->screen, layer.data, template.data), ok);
 }
 
 static StetOutcome renderer_Renderer_set_text(Renderer *self, Text layer, Text text, StetOutcome ok(void)) {
-  lock(self);
+  if (!lock_screen(self)) return fail_with_Refusal(Refusal_needs_reset);
   return unlock_with(self, cg_set_text(self->screen, layer.data, text.data), ok);
 }
 
 static StetOutcome renderer_Renderer_set_frame(Renderer *self, Text layer, int64_t frame, StetOutcome ok(void)) {
-  lock(self);
+  if (!lock_screen(self)) return fail_with_Refusal(Refusal_needs_reset);
   return unlock_with(self, cg_set_frame(self->screen, layer.data, (uint64_t)frame), ok);
 }
 
 static StetOutcome renderer_Renderer_take_on(Renderer *self, Text layer, StetOutcome ok(void)) {
-  lock(self);
+  if (!lock_screen(self)) return fail_with_Refusal(Refusal_needs_reset);
   return unlock_with(self, cg_take_on(self->screen, layer.data), ok);
 }
 
 static StetOutcome renderer_Renderer_take_off(Renderer *self, Text layer, StetOutcome ok(void)) {
-  lock(self);
+  if (!lock_screen(self)) return fail_with_Refusal(Refusal_needs_reset);
   return unlock_with(self, cg_take_off(self->screen, layer.data), ok);
 }
 
 static StetOutcome renderer_Renderer_draw(Renderer *self, StetOutcome ok(Text result)) {
-  lock(self);
+  if (!lock_screen(self)) return fail_with_Refusal(Refusal_needs_reset);
   char *data;
   size_t size;
   FILE *output = open_memstream(&data, &size);

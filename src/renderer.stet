@@ -6,7 +6,7 @@ pub foreign type Renderer
 
 pub data BadTemplates { line: Size, message: Text }
 
-pub type Refusal = no_such_template | no_such_layer
+pub type Refusal = needs_reset | no_such_template | no_such_layer
 
 // The operations that draw say `within`, so that cues are still read while the renderer is busy.
 // They take `self` and not `edit self`, so that a task that's isolated from a crash can call them.
@@ -15,6 +15,10 @@ pub port Graphics {
   // and has to load the same templates even if the file has changed since.
   Renderer.open(template_file: Str) -> Renderer fails BadTemplates
   Renderer.template_names(self) readonly -> List<Text>
+
+  // Drops every layer. Until its first reset, a renderer refuses all the calls below. That's how
+  // a crash between two calls is noticed, since the next one just finds a new, empty renderer.
+  Renderer.reset(self) within forever -> ok | failed(Refusal)
 
   // The new layer is off air, and replaces any that has its name.
   Renderer.build(self, layer: Str, template: Str) within forever -> ok | failed(Refusal)

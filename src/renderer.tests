@@ -68,6 +68,12 @@ const small = """
     step 3 "-_"
   """
 
+fn small_renderer() -> Renderer {
+  renderer = Renderer.open(small)
+  expect renderer.reset() is :ok
+  renderer
+}
+
 fn Renderer.air(self, layer: Str, template: Str, text: Str) {
   expect @build(layer, template) is :ok and @set_text(layer, text) is :ok and @take_on(layer) is :ok
 }
@@ -79,20 +85,20 @@ fn Renderer.picture(self) -> Text {
 
 test "text is aligned in its field, a character to a cell" {
   (template, row) = each(("left", "[Mál  ]"), ("center", "[ Mál ]"), ("right", "[  Mál]"))
-  renderer = Renderer.open(small)
+  renderer = small_renderer()
   renderer.air("name", template, "Mál")
   expect renderer.picture() == "{row}\n\n"
 }
 
 test "a field grows to fit its text, as far as the screen's edge" {
   (text, row) = each(("120:00", "[120:00]"), ("ééééééééééé", "[ééééééééé"))
-  renderer = Renderer.open(small)
+  renderer = small_renderer()
   renderer.air("name", "right", text)
   expect renderer.picture() == "{row}\n\n"
 }
 
 test "the layer that went on air last is on top" {
-  renderer = Renderer.open(small)
+  renderer = small_renderer()
   renderer.air("name", "left", "abcde")
   renderer.air("badge", "badge", "no field")
   expect renderer.picture() == "[a< >e]\n\n"
@@ -101,14 +107,14 @@ test "the layer that went on air last is on top" {
 }
 
 test "a layer that's built again is off air, with no text" {
-  renderer = Renderer.open(small)
+  renderer = small_renderer()
   renderer.air("name", "left", "abc")
   expect renderer.build("name", "right") is :ok and renderer.picture() == "\n\n"
   expect renderer.take_on("name") is :ok and renderer.picture() == "[     ]\n\n"
 }
 
 test "a layer's frame chooses the step of its looping animation" {
-  renderer = Renderer.open(small)
+  renderer = small_renderer()
   renderer.air("sponsor", "spinner", "x")
   for (frame, art) in [(0, "/"), (1, "/"), (2, "-"), (4, "-"), (5, "/"), (1 << 47, "-")] {
     expect renderer.set_frame("sponsor", frame) is :ok
@@ -117,10 +123,26 @@ test "a layer's frame chooses the step of its looping animation" {
 }
 
 test "names that the renderer doesn't know are refused" {
-  renderer = Renderer.open(small)
+  renderer = small_renderer()
   expect renderer.build("a", "nothing") is :failed(:no_such_template)
   expect renderer.set_text("a", "") is :failed(:no_such_layer)
   expect renderer.set_frame("a", 0) is :failed(:no_such_layer)
   expect renderer.take_on("a") is :failed(:no_such_layer)
   expect renderer.take_off("a") is :failed(:no_such_layer)
+}
+
+test "a new renderer refuses everything until it's reset" {
+  renderer = Renderer.open(small)
+  expect renderer.build("a", "left") is :failed(:needs_reset)
+  expect renderer.set_text("a", "") is :failed(:needs_reset)
+  expect renderer.set_frame("a", 0) is :failed(:needs_reset)
+  expect renderer.take_on("a") is :failed(:needs_reset)
+  expect renderer.take_off("a") is :failed(:needs_reset)
+  expect renderer.draw() is :failed(:needs_reset)
+}
+
+test "a reset drops every layer" {
+  renderer = small_renderer()
+  renderer.air("name", "left", "abc")
+  expect renderer.reset() is :ok and renderer.picture() == "\n\n"
 }
