@@ -16,6 +16,8 @@ pub fn Playout.new() -> Playout { Playout {} }
 // Returns the picture of these layers, or none if the renderer has crashed. The next call then puts
 // back what's wanted by that time, and not what was there at the crash.
 pub fn Playout.draw(edit self, renderer: Renderer, take wanted: List<LayerState>) -> Text? {
+  claim (result is none) == (@held is none)
+
   held = @held.take()
 
   // A crash in the middle of a call is a panic here. One between calls gets the next one refused.
@@ -31,6 +33,11 @@ pub fn Playout.draw(edit self, renderer: Renderer, take wanted: List<LayerState>
 }
 
 fn restore(renderer: Renderer, wanted: [LayerState]) -> Text {
+  // Every layer goes on air again, from the bottom up, on a screen that was emptied first.
+  claim if succeeds { layers_taken_on() == wanted.map(layer => layer.name) }
+  claim before Renderer.take_on(_, _) { Renderer.reset returned :ok }
+  claim Renderer.reset.calls.size <= 1 and Renderer.take_off never called
+
   if renderer.reset() is not :ok { fail OutOfStep {} }
   draw_frame(renderer, [], wanted)
 }
@@ -38,6 +45,14 @@ fn restore(renderer: Renderer, wanted: [LayerState]) -> Text {
 // Changes the renderer's layers from `held` to `wanted`, and returns its picture. It only draws at
 // the end, so viewers never see part of a change.
 fn draw_frame(renderer: Renderer, held: [LayerState], wanted: [LayerState]) -> Text {
+  // No layer goes on air until it has been built, and given its text and its frame.
+  claim before Renderer.take_on(layer: name) { is_prepared(name, wanted) }
+
+  // Building a layer wipes its text, so the text has to come after that.
+  claim before Renderer.take_on(_, _) {
+    after Renderer.build(layer: built) returned _ { Renderer.set_text(layer: built) returned :ok }
+  }
+
   // A layer can only go on top, so all those above the first difference go on air again.
   kept = shared_depth(held, wanted)
   for layer in held[kept..] {
@@ -75,3 +90,14 @@ fn put_on_air(renderer: Renderer, layer: LayerState) {
   if renderer.set_frame(layer.name, layer.frame) is not :ok { fail OutOfStep {} }
   if renderer.take_on(layer.name) is not :ok { fail OutOfStep {} }
 }
+
+spec fn is_prepared(name: Str, wanted: [LayerState]) -> Bool {
+  any state in wanted {
+    state.name == name
+      and last Renderer.build(_, state.name, state.template) returned :ok
+      and last Renderer.set_text(_, state.name, state.text) returned :ok
+      and last Renderer.set_frame(_, state.name, state.frame) returned :ok
+  }
+}
+
+spec fn layers_taken_on() -> List<Text> { Renderer.take_on.calls.map(call => call.args.layer) }
