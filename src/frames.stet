@@ -18,6 +18,15 @@ pub table Rate | label: Str | frames: FrameCount | seconds: SecondCount {
   fps_60       | "60"       | 60                 | 1
 }
 
+pub Rate is Shown {
+  fn text(self) -> Text { @label }
+}
+
+pub Rate is FromText {
+  misfit = "must be 23.976, 24, 25, 29.97, 30, 50, 59.94 or 60"
+  fn read(text: Str) -> Rate? { Rate.all.first_where(rate => rate.label == text) }
+}
+
 const micros_per_second = 1_000_000
 
 // Returns the frame that's going out this long after frame 0 began.

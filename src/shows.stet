@@ -16,7 +16,7 @@ type Content = text(Text) | clock(MatchClock)
 type Layer { template: Text, content: Content = :text("") }
 
 pub type Show {
-  rate: Rate,
+  pub readonly rate: Rate,
   templates: Set<Text>,
   pub readonly now: Frames = 0,
   layers: Map<Text, Layer> = Map(),

@@ -1,6 +1,5 @@
 import ./commands { Action }
 import ./clocks { Direction }
-import ./readings { Reading }
 
 fn Show.run(edit self, frame: Frames, lines: Str) {
   @advance(frame)

@@ -1,0 +1,18 @@
+# Builds the bug, puts it on air and starts both clocks.
+layer home home
+layer away away
+layer game game_clock
+layer shot shot_clock
+layer sponsor sponsor
+text home HAWKS  0
+text away OTTERS  0
+text sponsor Brought to you by Café Núñez
+clock game down 12:00
+clock shot down 24
+on sponsor
+on home
+on away
+on game
+on shot
+start game
+start shot

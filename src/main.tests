@@ -1,0 +1,163 @@
+// These tests run main in simulated time. A call of the C library would add its real time to that,
+// so those that count frames draw with a fake.
+
+import sim
+import tasks
+import server/scenarios { CommandResult, HostProcess, run_command, start_command }
+import ./frames { Frames }
+import ./renderer { Graphics }
+
+const templates = """
+  screen 20 1
+  template clock 0 0 right
+    step 1 "_____"
+  template sponsor 6 0 left
+    step 1 "<_>"
+  """
+
+// Its picture is the texts that are on air, from the bottom up.
+shared type FakeGraphics {
+  texts: Map<Text, Text> = Map(),
+  on_air: List<Text> = [],
+  has_crashed: Bool = false,
+  restart_ms: Int = 0,
+}
+
+FakeGraphics is Graphics {
+  forward open, template_names
+
+  fn reset(edit self, _: Renderer) -> Renderer.reset {
+    Sim.delay(@restart_ms)
+    self = FakeGraphics {}
+    :ok
+  }
+
+  fn build(self, _: Renderer, _layer: Str, _template: Str) -> Renderer.build { :ok }
+  fn set_frame(self, _: Renderer, _layer: Str, _frame: Frames) -> Renderer.set_frame { :ok }
+
+  fn set_text(edit self, _: Renderer, layer: Str, text: Str) -> Renderer.set_text {
+    @texts[layer] = text
+    :ok
+  }
+
+  fn take_on(edit self, _: Renderer, layer: Str) -> Renderer.take_on {
+    @on_air.push(layer)
+    :ok
+  }
+
+  fn take_off(edit self, _: Renderer, layer: Str) -> Renderer.take_off {
+    @on_air.retain(other => other != layer)
+    :ok
+  }
+
+  fn draw(self, _: Renderer) -> Renderer.draw {
+    if @has_crashed { return :failed(:needs_reset) }
+    :ok(@on_air.map(layer => @texts.get(layer) else "?").join(" ") + "\n")
+  }
+}
+
+fn with_keeper(scene: fn()) {
+  files: [(Str, [u8])] = [("bug", templates), ("wrong", "screen 9 1\nlayer")]
+  scenarios.run(main, autostart: false, files: files, scene)
+}
+
+// Starts with a running clock, whose cue is in the middle of frame 0.
+fn start_match(options: Str, clock: Str) -> HostProcess {
+  keeper = start_command("bug {options}")
+  _ = tasks.sleep(8ms)
+  keeper.type_text("layer game clock\nclock game {clock}\non game\nstart game\n")
+  keeper
+}
+
+// Returns each frame's number and picture on one line.
+fn finish(keeper: HostProcess) -> List<Text> {
+  keeper.close_input()
+  expect keeper.wait_for_exit(1s) == 0
+  keeper.stdout().split_text("frame ").list()[1..].map(frame => frame.words().list().join(" "))
+}
+
+test "a clock changes on the frames that the rate implies"
+    with scenarios, Graphics = FakeGraphics {} {
+  (rate, frames) = each(("25", ["25", "50"]), ("29.97", ["30", "60"]), ("50", ["50", "100"]))
+  with_keeper(() => {
+    keeper = start_match("--rate {rate}", "down 12:00")
+    _ = tasks.sleep(2.5s)
+    expect finish(keeper) == ["0", "1 12:00", "{frames[0]} 11:59", "{frames[1]} 11:58"]
+  })
+}
+
+test "a stopped clock holds its value, and goes on from there"
+    with scenarios, Graphics = FakeGraphics {} {
+  with_keeper(() => {
+    keeper = start_match("", "up 44:59")
+    _ = tasks.sleep(1.6s)
+    keeper.type_text("stop game\n")  // Frame 40.
+    _ = tasks.sleep(10s)
+    keeper.type_text("start game\n")  // Frame 290.
+    _ = tasks.sleep(1s)
+    expect finish(keeper) == ["0", "1 44:59", "25 45:00", "300 45:01"]
+  })
+}
+
+test "after a restart, each layer is back at the frame that the clocks imply"
+    with scenarios, Graphics = FakeGraphics {} {
+  with_keeper(() => {
+    keeper = start_match("", "down 24")
+    _ = tasks.sleep(400ms)
+    keeper.type_text("layer ad sponsor\ntext ad Acme\non ad\n")  // Frame 10.
+    _ = tasks.sleep(1.52s)
+    Graphics.has_crashed = true  // Frame 48.
+    _ = tasks.sleep(200ms)
+    expect finish(keeper)[3..] == ["25 23 Acme", "49: the renderer is down", "50 22 Acme"]
+    expect Renderer.take_on.calls.map(call => call.args.layer) == ["game", "ad", "game", "ad"]
+    expect before Renderer.take_on(layer: name) {
+      Renderer.reset.calls.size == 1
+        or last Renderer.set_frame(_, name, if name == "game" { 50 } else { 40 }) returned :ok
+    }
+  })
+}
+
+test "a cue that comes during a slow restart counts from when it came"
+    with scenarios, Graphics = FakeGraphics {} {
+  with_keeper(() => {
+    keeper = start_match("", "down 24")
+    _ = tasks.sleep(400ms)
+    Graphics.has_crashed = true
+    Graphics.restart_ms = 5000
+    _ = tasks.sleep(2s)
+    keeper.type_text("stop game\n")
+    _ = tasks.sleep(10s)
+    expect finish(keeper)[2..] == ["11: the renderer is down", "12 24", "137 22"]
+  })
+}
+
+test "a line that's refused is reported, and the rest are obeyed" with scenarios {
+  with_keeper(() => {
+    result = run_command("bug", input: "layer a sponsor\n\non b\non a\ntext\ntext a Acme")
+    expect result.exit_code == 1
+    expect result.stdout.ends_with("\n      <Acme>\n")
+    expect result.stderr
+      == "keeper: line 3: there's no layer with that name\n"
+        + "keeper: line 5: expected layer, text, clock, start, stop, on or off, and a layer's name\n"
+  })
+}
+
+test "it doesn't start without good templates and a known rate" with scenarios {
+  with_keeper(() => {
+    for (arguments, message) in [
+      ("gone", `"gone": no such file or folder`),
+      ("wrong", "wrong: line 2: expected screen, template or step"),
+      ("bug --rate 0", "--rate must be 23.976, 24, 25, 29.97, 30, 50, 59.94 or 60 (see --help)"),
+    ] {
+      expect run_command(arguments) == CommandResult { exit_code: 2, stderr: "keeper: {message}\n" }
+    }
+  })
+}
+
+test "it ends if the output is closed, though its input is still open" with scenarios {
+  with_keeper(() => {
+    keeper = start_match("", "up 0")
+    keeper.close_output()
+    expect keeper.wait_for_exit(1m) == 2
+  })
+}
