@@ -62,6 +62,7 @@ fn take_commands() -> Int {
 fn draw_frames(renderer: Renderer, rate: Rate, began: MonotonicTime) {
   var playout = Playout(), printed: Text? = none
   loop {
+    playout.recover(renderer)
     Snapshot { frame, layers, is_last } = Live.snapshot()
     picture = playout.draw(renderer, layers)
     if picture != printed {

@@ -117,7 +117,7 @@ test "after a restart, each layer is back at the frame that the clocks imply"
   })
 }
 
-test "a cue that comes during a slow restart counts from when it came"
+test "a slow restart loses no cue, and its first picture is up to date"
     with scenarios, Graphics = FakeGraphics {} {
   with_keeper(() => {
     keeper = start_match("", "down 24")
@@ -127,7 +127,7 @@ test "a cue that comes during a slow restart counts from when it came"
     _ = tasks.sleep(2s)
     keeper.type_text("stop game\n")
     _ = tasks.sleep(10s)
-    expect finish(keeper)[2..] == ["11: the renderer is down", "12 24", "137 22"]
+    expect finish(keeper)[2..] == ["11: the renderer is down", "137 22"]
   })
 }
 

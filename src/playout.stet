@@ -13,38 +13,33 @@ pub type Playout {
 
 pub fn Playout.new() -> Playout { Playout {} }
 
-// Returns the picture of these layers, or none if the renderer has crashed. The next call then puts
-// back what's wanted by that time, and not what was there at the crash.
+// If the renderer's layers aren't known, as after a crash, waits for it to start and empties it.
+// That can take a while, so call this before working out what to draw.
+pub fn Playout.recover(edit self, renderer: Renderer) {
+  if @held is not none { return }
+  is_empty = tasks.isolated(() => renderer.reset() is :ok) catch _ { false }
+  if is_empty { @held = List() }
+}
+
+// Returns the picture of these layers, or none if the renderer has crashed and not yet recovered.
 pub fn Playout.draw(edit self, renderer: Renderer, take wanted: List<LayerState>) -> Text? {
   claim (result is none) == (@held is none)
 
-  held = @held.take()
+  held = try @held.take()
 
   // A crash in the middle of a call is a panic here. One between calls gets the next one refused.
-  picture = tasks.isolated(() => match held {
-    some(layers) => draw_frame(renderer, layers, wanted)
-    none => restore(renderer, wanted)
-  }) catch _ {
-    return none
-  }
-
+  picture = tasks.isolated(() => draw_frame(renderer, held, wanted)) catch _ { return none }
   @held = wanted
   picture
-}
-
-fn restore(renderer: Renderer, wanted: [LayerState]) -> Text {
-  // Every layer goes on air again, from the bottom up, on a screen that was emptied first.
-  claim if succeeds { layers_taken_on() == wanted.map(layer => layer.name) }
-  claim before Renderer.take_on(_, _) { Renderer.reset returned :ok }
-  claim Renderer.reset.calls.size <= 1 and Renderer.take_off never called
-
-  if renderer.reset() is not :ok { fail OutOfStep {} }
-  draw_frame(renderer, [], wanted)
 }
 
 // Changes the renderer's layers from `held` to `wanted`, and returns its picture. It only draws at
 // the end, so viewers never see part of a change.
 fn draw_frame(renderer: Renderer, held: [LayerState], wanted: [LayerState]) -> Text {
+  // On an empty renderer, every layer goes on air, from the bottom up, and stays there.
+  claim if succeeds and held.is_empty() { layers_taken_on() == wanted.map(layer => layer.name) }
+  claim Renderer.take_off.calls.size <= held.size and Renderer.reset never called
+
   // No layer goes on air until it has been built, and given its text and its frame.
   claim before Renderer.take_on(layer: name) { is_prepared(name, wanted) }
 

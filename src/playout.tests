@@ -22,13 +22,18 @@ fn layer(name: Str, text: Str, frame: u8) -> LayerState {
   LayerState { name, template: name, text, frame }
 }
 
+fn Playout.show(edit self, renderer: Renderer, wanted: [LayerState]) -> Text? {
+  @recover(renderer)
+  @draw(renderer, wanted)
+}
+
 test "a frame sends only what has changed" {
   renderer = Renderer.open(templates)
   var playout = Playout()
   first = [layer("long", "1", 0), layer("short", "2", 0)]
   second = [layer("long", "1", 1), layer("short", "3", 0)]
-  expect playout.draw(renderer, first) == "a1..c2==....\n"
-  expect playout.draw(renderer, second) == "A1..c3==....\n"
+  expect playout.show(renderer, first) == "a1..c2==....\n"
+  expect playout.show(renderer, second) == "A1..c3==....\n"
   expect Renderer.take_on.calls.size == 2
   expect Renderer.set_text.calls.size == 3 and Renderer.set_frame.calls.size == 3
 }
@@ -37,8 +42,8 @@ test "taking a layer off leaves the others in their order" {
   renderer = Renderer.open(templates)
   var playout = Playout()
   all = [layer("long", "1", 0), layer("middle", "2", 0), layer("short", "3", 0)]
-  expect playout.draw(renderer, all) == "a1b2c3==--..\n"
-  expect playout.draw(renderer, [all[0], all[2]]) == "a1..c3==....\n"
+  expect playout.show(renderer, all) == "a1b2c3==--..\n"
+  expect playout.show(renderer, [all[0], all[2]]) == "a1..c3==....\n"
 }
 
 table Template | column: Size | art: Str {
@@ -78,7 +83,7 @@ test "each picture is the wanted one, whatever came before" (frames: List<List<P
   var playout = Playout()
   for placements in frames {
     wanted = stack_of(placements)
-    expect playout.draw(renderer, wanted) == painted(wanted)
+    expect playout.show(renderer, wanted) == painted(wanted)
   }
 }
 
@@ -99,13 +104,13 @@ fn refuse_next(call: Call) {
 test "after a restart, the layers are back in their order, each with its text set first" {
   renderer = Renderer.open(templates)
   var playout = Playout()
-  expect playout.draw(renderer, [layer("long", "1", 0), layer("short", "1", 0)]) is not none
+  expect playout.show(renderer, [layer("long", "1", 0), layer("short", "1", 0)]) is not none
 
   refuse_next(each(Call.all))
-  expect playout.draw(renderer, [layer("long", "2", 1), layer("middle", "2", 1)]) is none
+  expect playout.show(renderer, [layer("long", "2", 1), layer("middle", "2", 1)]) is none
   calls_before = Renderer.take_on.calls.size
   wanted = [layer("long", "3", 2), layer("middle", "4", 3), layer("short", "5", 4)]
-  expect playout.draw(renderer, wanted) == "a3B4c5==--..\n"
+  expect playout.show(renderer, wanted) == "a3B4c5==--..\n"
 
   expect Renderer.take_on.calls[calls_before..].map(call => call.args.layer)
     == ["long", "middle", "short"]
@@ -118,7 +123,7 @@ test "a restore whose reset is refused goes no further" {
   renderer = Renderer.open(templates)
   var playout = Playout()
   Renderer.reset.answer_next(:failed(:needs_reset))
-  expect playout.draw(renderer, [layer("long", "1", 0)]) is none
+  expect playout.show(renderer, [layer("long", "1", 0)]) is none
   expect Renderer.take_on never called
 }
 
@@ -139,14 +144,14 @@ test "the renderer may crash again while it's being restored" {
   renderer = Renderer.open(templates)
   var playout = Playout()
   stack = [layer("long", "1", 0), layer("middle", "2", 0), layer("short", "3", 0)]
-  expect playout.draw(renderer, stack[..1]) is not none
+  expect playout.show(renderer, stack[..1]) is not none
   with Graphics = CrashingGraphics {} {
-    expect playout.draw(renderer, stack) is none
-    expect playout.draw(renderer, stack) is none
+    expect playout.show(renderer, stack) is none
+    expect playout.show(renderer, stack) is none
   }
 
-  expect playout.draw(renderer, [stack[2]]) == "    c3==\n"
-  expect playout.draw(renderer, stack) == "a1b2c3==--..\n"
+  expect playout.show(renderer, [stack[2]]) == "    c3==\n"
+  expect playout.show(renderer, stack) == "a1b2c3==--..\n"
 }
 
 test "whichever calls or replies are lost, a picture is right or there's none" {
@@ -156,9 +161,9 @@ test "whichever calls or replies are lost, a picture is right or there's none" {
   last = [layer("long", "4", 1), layer("short", "5", 1)]
   simulate(() => {
     for wanted in [copy all[..], copy all[1..], copy all[..], copy last[..]] {
-      if playout.draw(renderer, wanted) is some(picture) { expect picture == painted(wanted) }
+      if playout.show(renderer, wanted) is some(picture) { expect picture == painted(wanted) }
     }
   })
 
-  expect playout.draw(renderer, last) == painted(last)
+  expect playout.show(renderer, last) == painted(last)
 }
