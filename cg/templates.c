@@ -7,6 +7,7 @@
 enum { MAX_SCREEN_SIDE = 1000 };
 
 static const char BLANKS[] = " \t";
+static const char BYTE_ORDER_MARK[] = "\xef\xbb\xbf";
 
 /* Ends the next word in place, and moves *rest past it. At the end of the line, the word is empty. */
 static char *next_word(char **rest) {
@@ -100,6 +101,7 @@ static const char *parse_line(cg_templates *templates, char *line, size_t size) 
   if (strlen(line) != size) return "the line has a zero byte";
   if (size > 0 && line[size - 1] == '\n') line[--size] = '\0';
   if (size > 0 && line[size - 1] == '\r') line[--size] = '\0';
+  if (strncmp(line, BYTE_ORDER_MARK, strlen(BYTE_ORDER_MARK)) == 0) line += strlen(BYTE_ORDER_MARK);
 
   char *keyword = next_word(&line);
   if (*keyword == '\0' || *keyword == '#') return NULL;

@@ -12,6 +12,10 @@ test "lines may end in CR LF, and the last needn't end" {
     == ["a"]
 }
 
+test "a file may begin with the byte-order mark that some editors add" {
+  expect Renderer.open("\u{feff}{basketball}").template_names().size == 6
+}
+
 fn load_error(file: Str) -> Text {
   _ = Renderer.open(file) catch e { return "{e.line}: {e.message}" }
   "none"
