@@ -131,6 +131,26 @@ test "a slow restart loses no cue, and its first picture is up to date"
   })
 }
 
+test "a half with nine crashes shows each second once, on its own frame"
+    with scenarios, Graphics = FakeGraphics {} {
+  set_time_limit(120s)
+  with_keeper(() => {
+    keeper = start_match("--rate 29.97", "down 2700")
+    _ = tasks.sleep(500ms)
+    for _ in 0..9 {
+      Graphics.has_crashed = true
+      _ = tasks.sleep(5m)
+    }
+
+    var pictures = finish(keeper)[2..].filter(frame => not frame.ends_with("down"))
+    expect pictures.size == 2700 + 9
+    pictures.dedup_by(frame => copy (frame.cut(' ').1 else panic("the clock is on air")))
+    for second in 1..=2700 {
+      expect pictures[second] == "{(second * 30_000).ceil_div(1001)} {2700 - second}"
+    }
+  })
+}
+
 test "a line that's refused is reported, and the rest are obeyed" with scenarios {
   with_keeper(() => {
     result = run_command("bug", input: "layer a sponsor\n\non b\non a\ntext\ntext a Acme")
