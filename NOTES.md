@@ -23,3 +23,20 @@
    same template, and at the frame that the clocks imply.
 5. A layer's text is set before it goes on air.
 6. A mistyped command changes nothing on air, and doesn't stop the keeper.
+
+## Other rules
+- A countdown changes its last digit once a whole second or tenth has run, so it shows 0 only when
+  time is up. It then still counts as running, until its stop cue.
+- Stopping a clock keeps the part of a second that had run. A clock runs whether or not it's on air.
+- 23.976, 29.97 and 59.94 are the exact NTSC rates, so a clock keeps real time at them too.
+- `text` replaces a layer's clock, and like `clock` it's refused while that clock runs.
+- A repeated `start`, `stop`, `on` or `off` changes nothing. To raise a layer, take it off and on.
+- A layer's name can be used only once. A new layer's text is empty.
+- A command with a control character inside it, even a tab, is refused. Each refusal is reported on
+  standard error, with its line's number.
+- Text that's wider than its field pushes the rest of the art to the right, and is cut only at the
+  screen's edge. Each Unicode code point takes one cell, and a layer's blanks hide what's below them.
+- Frames that pass while the renderer or the output is slow are dropped. Cues are still taken.
+- A renderer that's down is tried again on every frame, without end. One that hangs is waited for.
+- When standard input ends, the keeper draws one more frame and exits. It saves nothing, so a match
+  doesn't outlive the keeper's own process.
