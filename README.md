@@ -48,7 +48,7 @@ A template file is UTF-8, and `#` begins a comment line. examples/basketball.cg 
 - A clock's value is its preset, plus or minus the whole seconds or tenths in the frames that it has
   run, at the output's rate. A countdown stays at zero.
 - A clock's value never goes backward from one frame to a later one, and no cue makes it jump. No
-  command replaces a running clock, turns it around or changes its current value.
+  command takes a running clock away, turns it around or changes its current value.
 - A stopped clock has exactly its value at the stop cue, on every later frame.
 - A command that the show refuses leaves it as it was.
 - Drawing a frame never puts a layer on air until the renderer has built it and accepted its text
@@ -56,8 +56,8 @@ A template file is UTF-8, and `#` begins a comment line. examples/basketball.cg 
   given, in their order.
 
 ## What's only tested
-- Reading commands, writing a clock's value as text, and working out which layers are on air, in
-  which order and at which frames.
+- Reading commands, passing each cue to its clock, writing a clock's value as text, and working out
+  which layers are on air, in which order and at which frames.
 - Noticing a crash, emptying the new renderer before the layers go back, and keeping the layers up
   to date between crashes. test/crashes.py kills the real renderer between calls, inside them and
   as it restarts, and checks the pictures that come back.

@@ -16,6 +16,7 @@ pub type MatchClock {
 
 // A new clock waits for its start cue.
 pub fn MatchClock.new(direction: Direction, preset: Preset, now: Frames) -> MatchClock {
+  claim result.direction == direction and result.preset == preset and result.cued_at == now
   claim every later: Frames {
     if now <= later { result.frames_run(later) == 0 }
   }
