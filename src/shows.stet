@@ -51,6 +51,27 @@ pub fn Show.advance(edit self, now: Frames) {
 
 pub fn Show.apply(edit self, command: Command) {
   claim if fails { identical(self, old self) }
+  claim @rate == old @rate and @now == old @now and identical(@templates, old @templates)
+
+  // A command leaves the other layers alone.
+  claim every other: Text {
+    if other != command.layer {
+      @layers.get(other) == (old @layers).get(other)
+        and @on_air_since.get(other) == (old @on_air_since).get(other)
+    }
+  }
+
+  // A stopped clock keeps its value, on every later frame, until its own start, clock or text.
+  claim every layer_name: Text, frame: Frames {
+    if (old self).clock_of(layer_name) is some(earlier)
+        and not earlier.is_running
+        and @now <= frame {
+      (layer_name == command.layer and command.action is :start | :set_clock(_, _) | :set_text(_))
+        or (@clock_of(layer_name) is some(later)
+          and not later.is_running
+          and later.reading(@rate, frame) == earlier.reading(@rate, @now))
+    }
+  }
 
   // No command takes a running clock away, turns it around or makes it jump.
   claim every layer_name: Text {

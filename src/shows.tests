@@ -45,6 +45,14 @@ test "a shot clock is reset by stopping it first" {
   expect show.at(125) == "a=13@25"
 }
 
+test "a cue for one clock leaves the other alone" {
+  var show = three_layers()
+  show.run(0, "clock a down 12:00; clock b down 24; on a; on b; start a")
+  expect show.at(50) == "a=11:58@50 b=24@0"
+  show.run(50, "start b; stop a")
+  expect show.at(100) == "a=11:58@50 b=22@50"
+}
+
 test "a command that makes no sense is refused" {
   var show = three_layers()
   expect show.run(0, "layer a t") fails Refusal.layer_exists
