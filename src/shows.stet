@@ -43,6 +43,9 @@ spec fn Show.clock_of(self, name: Text) -> MatchClock? {
   if @layers.get(name) is some(layer) and layer.content is :clock(clock) { clock } else { none }
 }
 
+// The names of the layers that are on air, from the bottom up.
+spec fn Show.stack(self) -> List<Text> { @on_air_since.keys() }
+
 pub fn Show.advance(edit self, now: Frames) {
   require @now <= now
 
@@ -58,6 +61,17 @@ pub fn Show.apply(edit self, command: Command) {
     if other != command.layer {
       @layers.get(other) == (old @layers).get(other)
         and @on_air_since.get(other) == (old @on_air_since).get(other)
+    }
+  }
+
+  // Only `on` and `off` change what's on air or its order, and a repeated one changes nothing.
+  claim if succeeds {
+    match command.action {
+      :take_on if not (old @on_air_since).has(command.layer) => @stack()
+          == (old self).stack() + [command.layer]
+        and @on_air_since.get(command.layer) == @now
+      :take_off => @stack() == (old self).stack().filter(other => other != command.layer)
+      else => identical(@on_air_since, old @on_air_since)
     }
   }
 

@@ -27,6 +27,13 @@ test "layers stack in the order that they went on air, and count their frames fr
   expect show.at(31) == "a=Ann@21 b=@21 c=@1"
 }
 
+test "nothing but on and off moves a layer in the stack" {
+  var show = three_layers()
+  show.run(0, "clock a up 0; on a; on b; on c")
+  show.run(0, each("text a Ann", "clock a down 24", "start a", "stop a", "on a", "layer d t"))
+  expect show.on_air().map(layer => layer.name) == ["a", "b", "c"]
+}
+
 test "a clock runs whether or not it's on air, and its layer's frame follows it" {
   var show = three_layers()
   show.run(10, "clock a down 12:00; start a")
