@@ -2,7 +2,7 @@
 // be put back.
 
 import ./clocks { MatchClock }
-import ./commands { Command }
+import ./commands { Action, Command }
 import ./frames { Frames, Rate }
 
 // A layer as the renderer should have it on one frame.
@@ -46,6 +46,31 @@ spec fn Show.clock_of(self, name: Text) -> MatchClock? {
 // The names of the layers that are on air, from the bottom up.
 spec fn Show.stack(self) -> List<Text> { @on_air_since.keys() }
 
+spec fn Show.allows(self, command: Command) -> Bool {
+  is_built = @layers.has(command.layer)
+  clock = @clock_of(command.layer)
+  match command.action {
+    :build(template) => not is_built and @templates.has(template)
+    :set_text(_) | :set_clock(_, _) => is_built and clock?.is_running != true
+    :start | :stop => clock is not none
+    :take_on | :take_off => is_built
+  }
+}
+
+spec fn is_carried_out(action: Action, earlier: Content, later: Content, now: Frames) -> Bool {
+  match action {
+    :set_text(text) => later == :text(text)
+    :set_clock(direction, preset) => later == :clock(MatchClock(direction, preset, now))
+    :start | :stop => earlier is :clock(before_cue)
+      and later is :clock(after_cue)
+      and after_cue.is_running == (action is :start)
+      and after_cue.direction == before_cue.direction
+      and after_cue.preset == before_cue.preset
+      and after_cue.frames_run(now) == before_cue.frames_run(now)
+    :build(_) | :take_on | :take_off => later == earlier
+  }
+}
+
 pub fn Show.advance(edit self, now: Frames) {
   require @now <= now
 
@@ -53,8 +78,18 @@ pub fn Show.advance(edit self, now: Frames) {
 }
 
 pub fn Show.apply(edit self, command: Command) {
+  claim succeeds == (old self).allows(command)
   claim if fails { identical(self, old self) }
   claim @rate == old @rate and @now == old @now and identical(@templates, old @templates)
+
+  // A command does to its own layer what README.md says, and no more.
+  claim if succeeds {
+    @layers.get(command.layer) is some(later) and match (old @layers).get(command.layer) {
+      none => command.action is :build(template) and later == Layer { template, content: :text("") }
+      some(earlier) => later.template == earlier.template
+        and is_carried_out(command.action, earlier.content, later.content, @now)
+    }
+  }
 
   // A command leaves the other layers alone.
   claim every other: Text {

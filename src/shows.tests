@@ -1,4 +1,3 @@
-import ./commands { Action }
 import ./clocks { Direction }
 
 fn Show.run(edit self, frame: Frames, lines: Str) {
