@@ -36,6 +36,9 @@ pub table Refusal  | message: LogLine {
 }
 
 pub fn Show.new(rate: Rate, templates: [Text]) -> Show {
+  claim result.rate == rate and result.now == 0 and result.layers.is_empty()
+  claim every name: Text { result.templates.has(name) == templates.has(name) }
+
   Show { rate, templates: Set.of(templates) }
 }
 
@@ -73,6 +76,22 @@ spec fn is_carried_out(action: Action, earlier: Content, later: Content, now: Fr
 
 pub fn Show.advance(edit self, now: Frames) {
   require @now <= now
+  claim identical(self, Show { ..old self, now })
+
+  // A running clock gains every frame that passes and never counts backward, and a stopped one
+  // holds.
+  claim every name: Text {
+    if (old self).clock_of(name) is some(earlier) {
+      was = earlier.reading(@rate, old @now)
+      @clock_of(name) is some(later)
+        and if earlier.is_running {
+          later.frames_run(now) == earlier.frames_run(old @now) + (now - old @now)
+            and clocks.is_not_backward(earlier.direction, was, later.reading(@rate, now))
+        } else {
+          later.reading(@rate, now) == was
+        }
+    }
+  }
 
   @now = now
 }
@@ -170,6 +189,22 @@ fn Show.cue(edit self, name: Str, is_running: Bool) {
 
 // Returns the layers that are on air now, from the bottom of the stack to the top.
 pub fn Show.on_air(self) -> List<LayerState> {
+  claim result.map(state => state.name) == @stack()
+  claim result.all_distinct(state => state.name)
+
+  // A clock's layer has its reading and the frames that it has run. Any other has its own text and
+  // the frames since it went on air.
+  claim every state in result {
+    @layers.get(state.name) is some(layer)
+      and @on_air_since.get(state.name) is some(since)
+      and state.template == layer.template
+      and match layer.content {
+        :clock(clock) =>
+          state.text == clock.reading(@rate, @now).text() and state.frame == clock.frames_run(@now)
+        :text(fixed) => state.text == fixed and state.frame == @now - since
+      }
+  }
+
   @on_air_since.map((name, since) => {
     layer = @layers.get(name) else panic("only a layer that was built goes on air")
     (text, frame) = match layer.content {
