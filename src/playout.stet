@@ -1,7 +1,7 @@
 // Brings the renderer into line with the show, a frame at a time, and again after a crash.
 
 import tasks
-import ./renderer { Renderer }
+import ./renderer { Graphics, Renderer }
 import ./shows { LayerState }
 
 // A call wasn't carried out, so what the renderer holds is no longer known.
@@ -11,11 +11,24 @@ pub type Playout {
   held: List<LayerState>? = none,  // What the renderer has on air, if that's known.
 }
 
-pub fn Playout.new() -> Playout { Playout {} }
+pub fn Playout.new() -> Playout {
+  claim result.held is none
+
+  Playout {}
+}
 
 // If the renderer's layers aren't known, as after a crash, waits for it to start and empties it.
 // That can take a while, so call this before working out what to draw.
 pub fn Playout.recover(edit self, renderer: Renderer) {
+  // The layers become known again only by a reset that the renderer has accepted.
+  claim if old @held is none and @held is some(held) {
+    held.is_empty() and Renderer.reset returned :ok
+  }
+
+  // A renderer that's working is left alone, so viewers see no blink.
+  claim if old @held is not none { @held == old @held and Renderer.reset never called }
+  claim never uses Graphics except [Renderer.reset]
+
   if @held is not none { return }
   is_empty = tasks.isolated(() => renderer.reset() is :ok) catch _ { false }
   if is_empty { @held = List() }
@@ -23,7 +36,13 @@ pub fn Playout.recover(edit self, renderer: Renderer) {
 
 // Returns the picture of these layers, or none if the renderer has crashed and not yet recovered.
 pub fn Playout.draw(edit self, renderer: Renderer, take wanted: List<LayerState>) -> Text? {
-  claim (result is none) == (@held is none)
+  claim @held == if result is none { none } else { some(wanted) }
+
+  // Nothing is sent to a renderer whose layers aren't known, until `recover` has emptied it.
+  claim before draw_frame(_, held, layers) { old @held == some(held) and layers == wanted }
+  claim draw_frame.calls.size <= 1
+  claim if result is some(picture) { draw_frame returned picture }
+  claim never uses Graphics except [draw_frame]
 
   held = try @held.take()
 

@@ -2,7 +2,6 @@
 // test/crashes.py does the killing, and these stand in for what the keeper sees of it.
 
 import sim
-import ./renderer { Graphics }
 
 // The layers overlap, so a picture shows their order as well as their texts and frames.
 const templates = """
@@ -125,6 +124,28 @@ test "a restore whose reset is refused goes no further" {
   Renderer.reset.answer_next(:failed(:needs_reset))
   expect playout.show(renderer, [layer("long", "1", 0)]) is none
   expect Renderer.take_on never called
+}
+
+type CrashingReset {}
+
+CrashingReset is Graphics {
+  forward open, template_names, build, set_text, set_frame, take_on, take_off, draw
+
+  fn reset(self, _: Renderer) -> Renderer.reset { panic("the library's process ended") }
+}
+
+test "a renderer that crashes as it's emptied is emptied again, before any layer goes back" {
+  sim.allow_panics(1)
+  renderer = Renderer.open(templates)
+  var playout = Playout()
+  expect playout.show(renderer, [layer("long", "1", 0)]) is not none
+  refuse_next(:draw)
+  expect playout.show(renderer, [layer("long", "1", 0)]) is none
+  with Graphics = CrashingReset {} {
+    expect playout.show(renderer, [layer("short", "2", 0)]) is none
+  }
+
+  expect playout.show(renderer, [layer("short", "2", 0)]) == "    c2==\n"
 }
 
 // Crashes as the top layer goes on air, with the others already there.
