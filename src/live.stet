@@ -30,6 +30,8 @@ fn Desk.obey(edit self, line: [u8]) -> LogLine? {
 fn Desk.close(edit self) { @is_closed = true }
 
 fn Desk.snapshot(edit self) -> Snapshot {
+  claim result.layers.all_distinct(layer => layer.name)
+
   @catch_up()
   Snapshot { frame: @show.now, layers: @show.on_air(), is_last: @is_closed }
 }

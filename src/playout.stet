@@ -1,5 +1,7 @@
 // Brings the renderer into line with the show, a frame at a time, and again after a crash.
 
+part playout_terms
+
 import tasks
 import ./renderer { Graphics, Renderer }
 import ./shows { LayerState }
@@ -10,6 +12,7 @@ data OutOfStep {}
 pub type Playout {
   held: List<LayerState>? = none,  // What the renderer has on air, if that's known.
 }
+  claim if @held is some(layers) { layers.all_distinct(layer => layer.name) }
 
 pub fn Playout.new() -> Playout {
   claim result.held is none
@@ -36,6 +39,7 @@ pub fn Playout.recover(edit self, renderer: Renderer) {
 
 // Returns the picture of these layers, or none if the renderer has crashed and not yet recovered.
 pub fn Playout.draw(edit self, renderer: Renderer, take wanted: List<LayerState>) -> Text? {
+  proved require wanted.all_distinct(layer => layer.name)
   claim @held == if result is none { none } else { some(wanted) }
 
   // Nothing is sent to a renderer whose layers aren't known, until `recover` has emptied it.
@@ -55,6 +59,32 @@ pub fn Playout.draw(edit self, renderer: Renderer, take wanted: List<LayerState>
 // Changes the renderer's layers from `held` to `wanted`, and returns its picture. It only draws at
 // the end, so viewers never see part of a change.
 fn draw_frame(renderer: Renderer, held: [LayerState], wanted: [LayerState]) -> Text {
+  proved require held.all_distinct(layer => layer.name), wanted.all_distinct(layer => layer.name)
+
+  // When it draws, the renderer has just the wanted layers on air, in their order, and each has its
+  // template, its text and its frame.
+  claim before Renderer.draw(_) {
+    is_all_accepted() and names_on_air(held) == wanted.map(layer => layer.name)
+  }
+
+  claim before Renderer.draw(_) {
+    every layer in wanted {
+      has_template(layer, held) and has_text(layer, held) and has_frame(layer, held)
+    }
+  }
+
+  // No call undoes an earlier one. The two claims above count on that, and don't order the calls.
+  claim before Renderer.take_off(layer: name) { Renderer.take_on(layer: name) never called }
+  claim before Renderer.build(layer: name) { is_untouched(name) }
+
+  // The renderer is left as it was drawn, and only a call that it refuses loses the picture.
+  claim after Renderer.draw(_) returned _ { is_left_alone() }
+  claim if succeeds {
+    last Renderer.draw returned :ok(picture) and picture == result
+  }
+
+  claim succeeds == is_all_accepted()
+
   // On an empty renderer, every layer goes on air, from the bottom up, and stays there.
   claim if succeeds and held.is_empty() { layers_taken_on() == wanted.map(layer => layer.name) }
   claim Renderer.take_off.calls.size <= held.size and Renderer.reset never called
@@ -69,12 +99,37 @@ fn draw_frame(renderer: Renderer, held: [LayerState], wanted: [LayerState]) -> T
 
   // A layer can only go on top, so all those above the first difference go on air again.
   kept = shared_depth(held, wanted)
-  for layer in held[kept..] {
+  for at, layer in held[kept..] {
+    invariant every depth in 0..held.size {
+      is_unmoved(held[depth].name) != (kept <= depth < kept + at)
+    }
+
     if renderer.take_off(layer.name) is not :ok { fail OutOfStep {} }
   }
 
-  for depth in 0..kept { update(renderer, held[depth], wanted[depth]) }
-  for layer in wanted[kept..] { put_on_air(renderer, layer) }
+  for depth in 0..kept {
+    invariant is_done_up_to(depth, held, wanted)
+
+    update(renderer, held[depth], wanted[depth])
+  }
+
+  for at, layer in wanted[kept..] {
+    invariant is_done_up_to(kept + at, held, wanted)
+    invariant layers_taken_on() == wanted[kept..kept + at].map(state => state.name)
+    invariant every depth in 0..kept { is_unmoved(held[depth].name) }
+
+    put_on_air(renderer, layer)
+  }
+
+  spec names = held.map(layer => layer.name)
+  prove names.filter(name => is_unmoved(name)) == names[..kept] by {
+    filter_all(names[..kept], name => is_unmoved(name))
+    filter_none(names[kept..], name => is_unmoved(name))
+    prove names == names[..kept] + names[kept..]
+    filter_join(names[..kept], names[kept..], name => is_unmoved(name))
+  }
+
+  prove names[..kept] + layers_taken_on() == wanted.map(layer => layer.name)
   :ok(picture) = renderer.draw() else fail OutOfStep {}
   picture
 }
@@ -82,6 +137,9 @@ fn draw_frame(renderer: Renderer, held: [LayerState], wanted: [LayerState]) -> T
 // Counts the layers at the bottom that are the same in both stacks.
 fn shared_depth(a: [LayerState], b: [LayerState]) -> Size {
   claim result <= a.size and result <= b.size
+  claim every at in 0..result {
+    a[at].name == b[at].name and a[at].template == b[at].template
+  }
 
   var depth = 0
   while depth < min(a.size, b.size) and a[depth].is_same_layer(b[depth]) { depth += 1 }
@@ -104,14 +162,3 @@ fn put_on_air(renderer: Renderer, layer: LayerState) {
   if renderer.set_frame(layer.name, layer.frame) is not :ok { fail OutOfStep {} }
   if renderer.take_on(layer.name) is not :ok { fail OutOfStep {} }
 }
-
-spec fn is_prepared(name: Str, wanted: [LayerState]) -> Bool {
-  any state in wanted {
-    state.name == name
-      and last Renderer.build(_, state.name, state.template) returned :ok
-      and last Renderer.set_text(_, state.name, state.text) returned :ok
-      and last Renderer.set_frame(_, state.name, state.frame) returned :ok
-  }
-}
-
-spec fn layers_taken_on() -> List<Text> { Renderer.take_on.calls.map(call => call.args.layer) }

@@ -45,6 +45,14 @@ test "taking a layer off leaves the others in their order" {
   expect playout.show(renderer, [all[0], all[2]]) == "a1..c3==....\n"
 }
 
+test "a layer that keeps its name and place is built again if its template changes" {
+  renderer = Renderer.open(templates)
+  var playout = Playout()
+  first = layer("long", "1", 0)
+  expect playout.show(renderer, [first]) == "a1..........\n"
+  expect playout.show(renderer, [LayerState { ..first, template: "short" }]) == "    c1==\n"
+}
+
 table Template | column: Size | art: Str {
   long         | 0            | "a_.........."
   middle       | 2            | "b_------"
