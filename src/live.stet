@@ -6,21 +6,44 @@ import tasks
 import ./commands
 import ./frames { Frames, Rate }
 import ./playout { Playout }
-import ./renderer { Renderer }
+import ./renderer { Graphics, Renderer }
 import ./shows { LayerState, Show }
 
 // What the two tasks share. Neither method waits, so the show's frames never go backward.
 type Desk { show: Show, began: MonotonicTime, is_closed: Bool = false }
-data Snapshot { frame: Frames, layers: List<LayerState>, is_last: Bool }
+
+type Snapshot { frame: Frames, layers: List<LayerState>, is_last: Bool }
+  claim @layers.all_distinct(layer => layer.name)
 
 shared port Live = Desk { obey, close, snapshot }
 
 fn Desk.catch_up(edit self) {
+  claim @show.is_same_but_later(old @show) and @began == old @began and @is_closed == old @is_closed
+  claim last Clock.monotonic returned time and @show.now == @show.rate.frame_at(time - @began)
+
   @show.advance(@show.rate.frame_at(Clock.monotonic() - @began))
 }
 
 // Returns the reason if the line is refused.
 fn Desk.obey(edit self, line: [u8]) -> LogLine? {
+  claim @began == old @began and @is_closed == old @is_closed
+
+  // A command is carried out once, as it was read, on the frame that's going out.
+  claim Show.apply.calls.size == if commands.parse(line) returns some(_) { 1 } else { 0 }
+  claim before Show.apply(show, command) {
+    commands.parse(line) returns some(parsed)
+      and command == parsed
+      and show.is_same_but_later(old @show)
+      and last Clock.monotonic returned time
+      and show.now == show.rate.frame_at(time - old @began)
+  }
+
+  claim every Show.apply(show, _) returned _ { identical(@show, show) }
+
+  // Any other line changes nothing, and is reported unless it's blank or a comment.
+  claim Show.apply returned _ or @show.is_same_but_later(old @show)
+  claim (result is none) == (Show.apply returned _ or commands.parse(line) returns none)
+
   command = try (commands.parse(line) catch mistake { return mistake.message })
   @catch_up()
   @show.apply(command) catch refusal { return refusal.message }
@@ -30,7 +53,9 @@ fn Desk.obey(edit self, line: [u8]) -> LogLine? {
 fn Desk.close(edit self) { @is_closed = true }
 
 fn Desk.snapshot(edit self) -> Snapshot {
-  claim result.layers.all_distinct(layer => layer.name)
+  claim @show.is_same_but_later(old @show) and @began == old @began
+  claim last Clock.monotonic returned time and @show.now == @show.rate.frame_at(time - @began)
+  claim result.frame == @show.now and result.layers == @show.on_air()
 
   @catch_up()
   Snapshot { frame: @show.now, layers: @show.on_air(), is_last: @is_closed }
@@ -38,6 +63,10 @@ fn Desk.snapshot(edit self) -> Snapshot {
 
 // Runs until standard input ends, and returns the number of lines that were refused.
 pub fn run(renderer: Renderer, rate: Rate) -> Int {
+  // Only these draw or give commands, so their claims cover the whole match.
+  claim never uses Graphics except [Renderer.template_names, Playout.recover, Playout.draw]
+  claim never uses Show.apply except [Desk.obey]
+
   show = Show(rate, renderer.template_names())
   began = Clock.monotonic()
   with Live = Desk { show, began } {
@@ -62,6 +91,15 @@ fn take_commands() -> Int {
 
 // Frames that go by while the renderer or the output is slow are dropped, and not made up later.
 fn draw_frames(renderer: Renderer, rate: Rate, began: MonotonicTime) {
+  // The renderer gets the show's latest layers, worked out after any wait for it to restart.
+  claim before Playout.draw(_, _, layers) {
+    last Live.snapshot returned snapshot and layers == snapshot.layers
+  }
+
+  claim before Playout.draw(_, _, _) {
+    after Playout.recover returned _ { Live.snapshot returned _ }
+  }
+
   var playout = Playout(), printed: Text? = none
   loop {
     playout.recover(renderer)

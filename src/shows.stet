@@ -74,6 +74,15 @@ spec fn is_carried_out(action: Action, earlier: Content, later: Content, now: Fr
   }
 }
 
+// Says that nothing but the time differs.
+pub spec fn Show.is_same_but_later(self, earlier: Show) -> Bool {
+  earlier.now <= @now
+    and identical(@rate, earlier.rate)
+    and identical(@templates, earlier.templates)
+    and identical(@layers, earlier.layers)
+    and identical(@on_air_since, earlier.on_air_since)
+}
+
 pub fn Show.advance(edit self, now: Frames) {
   require @now <= now
   claim identical(self, Show { ..old self, now })
