@@ -42,3 +42,11 @@ pub fn Rate.start_of(self, frame: Frames) -> Duration {
   micros = (i128(frame) * @seconds * micros_per_second + @frames - 1) / @frames
   Int(micros) * 1us
 }
+
+// The keeper sleeps until a frame's start, so it must wake in that frame and not the one before.
+pub proof fn frame_begins_at_its_start(rate: Rate, frame: Frames) {
+  // That's over 500 years. A Duration can't hold the start of every frame.
+  require frame <= 1 << 40
+  claim rate.frame_at(rate.start_of(frame)) == frame
+  claim if frame > 0 { rate.frame_at(rate.start_of(frame) - 1us) == frame - 1 }
+}

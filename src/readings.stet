@@ -37,3 +37,6 @@ fn parse_seconds(text: Str) -> i128? {
   if digits.size != 2 or seconds > 59 { return none }
   leading * 60 + seconds
 }
+
+// What a clock's face shows is its value, so two values never look the same.
+pub proof fn text_reads_back(reading: Preset) { claim parse(reading.text()) == reading }
