@@ -25,10 +25,22 @@ pub table Mistake   | message: LogLine {
 
 // Returns none for a blank line or a comment.
 pub fn parse(bytes: [u8]) -> Command? {
+  claim never panics
+
+  // C can't take a zero byte, so a layer that had one would keep the whole picture off air.
+  claim if succeeds and result is some(command) {
+    not command.layer.has(0) and match command.action {
+      :build(text) | :set_text(text) => not text.has(0)
+      else => true
+    }
+  }
+
   trimmed = bytes.trim()
   if trimmed.is_empty() or trimmed.starts_with("#") { return none }
   line = trimmed.utf8() else fail Mistake.not_utf8
   for character in line.chars {
+    invariant line.has(0) == _rest.has(0)
+
     if character.is_unsafe_to_print() { fail Mistake.control_character }
   }
 
@@ -39,11 +51,17 @@ pub fn parse(bytes: [u8]) -> Command? {
 }
 
 fn next_word(text: Str) -> (Str, Str) {
+  claim if not text.has(0) { not result.0.has(0) and not result.1.has(0) }
+
   (word, rest) = text.cut(' ')
   (word, (rest else "").trim_start())
 }
 
 fn parse_action(verb: Str, rest: Str) -> Action {
+  claim if succeeds and not rest.has(0) and result is :build(text) | :set_text(text) {
+    not text.has(0)
+  }
+
   words = rest.words().list()
   match verb {
     "layer" => {

@@ -106,6 +106,7 @@ pub fn Show.advance(edit self, now: Frames) {
 }
 
 pub fn Show.apply(edit self, command: Command) {
+  claim never panics
   claim succeeds == (old self).allows(command)
   claim if fails { identical(self, old self) }
   claim @rate == old @rate and @now == old @now and identical(@templates, old @templates)
