@@ -150,3 +150,73 @@ test "a reset drops every layer" {
   renderer.air("name", "left", "abc")
   expect renderer.reset() is :ok and renderer.picture() == "\n\n"
 }
+
+// Playout's claims take it that each call does this to its own layer, and nothing to the others.
+// The templates are staggered, so that a picture shows which layers cover which.
+const staggered = """
+  screen 8 1
+  template far 0 0 left
+    step 1 "f_..."
+    step 2 "F_..."
+  template near 3 0 left
+    step 1 "n_---"
+    step 2 "N_---"
+  """
+
+table Design | column: Size | letter: Str | rest: Str {
+  far        | 0            | "f"         | "..."
+  near       | 3            | "n"         | "---"
+}
+
+type Name = a | b | c
+type Digit = Int where 0 <= it <= 9
+type Call = build(Design) | set_text(Digit) | set_frame(u32) | take_on | take_off
+data ModelLayer { design: Design, text: Text = " ", frame: u32 = 0 }
+
+fn painted(layers: Map<Name, ModelLayer>, stack: [Name]) -> Text {
+  var row = " ".repeat(8)
+  for name in stack {
+    ModelLayer { design, text, frame } = layers[name]
+    letter = if frame % 3 == 0 { copy design.letter } else { design.letter.upper_ascii() }
+    row = "{row[..design.column]}{letter}{text}{design.rest}{row[design.column + 5..]}"
+  }
+
+  "{row.trim_end()}\n"
+}
+
+test "any run of calls leaves the picture that a plain model has" (calls: List<(Name, Call)>) {
+  renderer = Renderer.open(staggered)
+  expect renderer.reset() is :ok
+  var layers = Map<Name, ModelLayer>(), stack = List<Name>()
+
+  // Layer c isn't built yet, so that some calls are refused.
+  opening: List<(Name, Call)> = [
+    (:a, :build(:far)),
+    (:b, :build(:near)),
+    (:a, :take_on),
+    (:b, :take_on),
+  ]
+  for (name, call) in opening + calls {
+    is_accepted = match call {
+      :build(design) => renderer.build(name.name, design.name) is :ok
+      :set_text(digit) => renderer.set_text(name.name, "{digit}") is :ok
+      :set_frame(frame) => renderer.set_frame(name.name, frame) is :ok
+      :take_on => renderer.take_on(name.name) is :ok
+      :take_off => renderer.take_off(name.name) is :ok
+    }
+
+    expect is_accepted == (call is :build(_) or layers.has(name))
+    if is_accepted {
+      if call is :build(_) | :take_on | :take_off { stack.retain(other => other != name) }
+      match call {
+        :build(design) => layers[name] = ModelLayer { design }
+        :set_text(digit) => layers[name].text = "{digit}"
+        :set_frame(frame) => layers[name].frame = frame
+        :take_on => stack.push(name)
+        :take_off => {}
+      }
+    }
+
+    expect renderer.picture() == painted(layers, stack)
+  }
+}
