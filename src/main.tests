@@ -18,6 +18,7 @@ const templates = """
 // Its picture is the texts that are on air, from the bottom up.
 shared type FakeGraphics {
   texts: Map<Text, Text> = Map(),
+  frames: Map<Text, Frames> = Map(),
   on_air: List<Text> = [],
   has_crashed: Bool = false,
   restart_ms: Int = 0,
@@ -33,7 +34,11 @@ FakeGraphics is Graphics {
   }
 
   fn build(self, _: Renderer, _layer: Str, _template: Str) -> Renderer.build { :ok }
-  fn set_frame(self, _: Renderer, _layer: Str, _frame: Frames) -> Renderer.set_frame { :ok }
+
+  fn set_frame(edit self, _: Renderer, layer: Str, frame: Frames) -> Renderer.set_frame {
+    @frames[layer] = frame
+    :ok
+  }
 
   fn set_text(edit self, _: Renderer, layer: Str, text: Str) -> Renderer.set_text {
     @texts[layer] = text
@@ -148,6 +153,121 @@ test "a half with nine crashes shows each second once, on its own frame"
     for second in 1..=2700 {
       expect pictures[second] == "{(second * 30_000).ceil_div(1001)} {2700 - second}"
     }
+  })
+}
+
+type Name = game | shot | score
+type Order = start | stop | on | off | count_up(u8) | count_down(u8) | text(u8) | mistype
+type Step = send(Name, Order) | wait(u8) | crash
+type Steps = List<Step> where it.size <= 40
+
+// A layer that's ticked a frame at a time, at 25 a second. `change` is 0 if it has no clock.
+data ModelLayer {
+  value: Int,
+  change: Int = 0,
+  is_running: Bool = false,
+  run: Int = 0,
+  aired: Int = 0,
+}
+
+data Model { layers: List<ModelLayer>, stack: List<Name>, refused: Int = 0 }
+
+fn line_for(name: Name, order: Order) -> Text {
+  match order {
+    :start => "start {name.name}\n"
+    :stop => "stop {name.name}\n"
+    :on => "on {name.name}\n"
+    :off => "off {name.name}\n"
+    :count_up(value) => "clock {name.name} up {value}\n"
+    :count_down(value) => "clock {name.name} down {value}\n"
+    :text(value) => "text {name.name} {value}\n"
+    :mistype => "off {name.name} now\n"
+  }
+}
+
+fn Model.obey(edit self, name: Name, order: Order) {
+  edit layer = @layers[Int(name)]
+  match order {
+    :start | :stop if layer.change != 0 => layer.is_running = order is :start
+    :count_up(value) if not layer.is_running => layer = ModelLayer {
+      value,
+      change: 1,
+      aired: layer.aired,
+    }
+    :count_down(value) if not layer.is_running => layer = ModelLayer {
+      value,
+      change: -1,
+      aired: layer.aired,
+    }
+    :text(value) if not layer.is_running => layer = ModelLayer { value, aired: layer.aired }
+    :on => if not @stack.has(name) {
+      @stack.push(name)
+      layer.aired = 0
+    }
+    :off => @stack.retain(other => other != name)
+    else => @refused += 1
+  }
+}
+
+fn Model.tick(edit self) {
+  for edit layer in @layers {
+    layer.aired += 1
+    if not layer.is_running { continue }
+    layer.run += 1
+    if layer.run % 25 == 0 { layer.value = max(layer.value + layer.change, 0) }
+  }
+}
+
+fn Model.picture(self) -> Text { @stack.map(name => "{@layers[Int(name)].value}").join(" ") }
+
+fn Model.frames(self) -> List<(Text, Int?)> {
+  @stack.map(name => {
+    layer = @layers[Int(name)]
+    (copy name.name, some(if layer.change == 0 { layer.aired } else { layer.run }))
+  })
+}
+
+test "through any commands and crashes, the picture is a plain model's" (steps: Steps)
+    with scenarios, Graphics = FakeGraphics {} {
+  set_time_limit(120s)
+
+  // A task that resumes late can be in the next frame, which the model can't know.
+  sim.set_max_delay(0s)
+  with_keeper(() => {
+    keeper = start_match("", "up 0")
+    keeper.type_text("layer shot clock\nclock shot down 3\non shot\n")
+    keeper.type_text("layer score sponsor\ntext score 0\non score\n")
+    var model = Model {
+      layers: [
+        ModelLayer { value: 0, change: 1, is_running: true },
+        ModelLayer { value: 3, change: -1 },
+        ModelLayer { value: 0 },
+      ],
+      stack: [:game, :shot, :score],
+    }
+
+    for step in steps + [:wait(25)] {
+      match step {
+        :send(name, order) => {
+          keeper.type_text(line_for(name, order))
+          model.obey(name, order)
+        }
+        :wait(count) => {
+          frames = 2 + Int(count) % 64  // A blink is over in two frames.
+          for _ in 0..frames { model.tick() }
+          _ = tasks.sleep(40ms * frames)
+          expect keeper.stdout().ends_with("\n{model.picture()}\n")
+          expect Graphics.on_air.map(
+            name => (copy name, Graphics.frames.get(name).map(frame => Int(frame)))
+          ) == model.frames()
+        }
+        :crash => Graphics.has_crashed = true
+      }
+    }
+
+    keeper.close_input()
+    expect keeper.wait_for_exit(1s) == if model.refused > 0 { 1 } else { 0 }
+    expect keeper.stderr().count("\n") == model.refused
   })
 }
 
