@@ -156,6 +156,42 @@ test "a half with nine crashes shows each second once, on its own frame"
   })
 }
 
+test "a stop cue and a crash that race with a frame's start turn no clock back"
+    with scenarios, Graphics = FakeGraphics {} {
+  with_keeper(() => {
+    keeper = start_match("", "down 9.0")
+    keeper.type_text("layer shot clock\nclock shot up 0.0\non shot\nstart shot\n")
+    keeper.type_text("layer call sponsor\ntext call play\non call\n")
+    _ = tasks.sleep(352ms)  // Frame 9 begins, and both clocks change on the next.
+    simulate(only: [], () => {
+      _ = tasks.all(
+        () => {
+          _ = tasks.sleep(40ms)
+          keeper.type_text("stop shot\ntext call foul\n")
+        },
+        () => {
+          _ = tasks.sleep(40ms)
+          Graphics.has_crashed = true
+        },
+      )
+      _ = tasks.sleep(500ms)
+    })
+
+    // Each is the frame's number, the game clock, the shot clock and the call.
+    pictures = finish(keeper)
+      .map(line => line.words().map(word => copy word))
+      .filter(words => words.size == 4)
+    for at in 1..pictures.size {
+      (earlier, later) = (pictures[at - 1], pictures[at])
+      expect later[1] <= earlier[1] and later[2] >= earlier[2]
+      if earlier[3] == "foul" { expect later[2..] == earlier[2..] }
+    }
+
+    expect pictures.count(words => words[3] == "foul") >= 3
+    expect Renderer.reset.calls.size == 2
+  })
+}
+
 type Name = game | shot | score
 type Order = start | stop | on | off | count_up(u8) | count_down(u8) | text(u8) | mistype
 type Step = send(Name, Order) | wait(u8) | crash
@@ -279,6 +315,24 @@ test "a line that's refused is reported, and the rest are obeyed" with scenarios
     expect result.stderr
       == "keeper: line 3: there's no layer with that name\n"
         + "keeper: line 5: expected layer, text, clock, start, stop, on or off, and a layer's name\n"
+  })
+}
+
+test "a mistyped line changes nothing on air, whatever its bytes" with scenarios {
+  mistake = each(
+    concat(["text a x\0y"]),
+    concat(["text a ", [0xff]]),
+    concat(["off a\rb"]),
+    concat(["clock a up 99999999999999999999"]),
+    concat(["off ", "a".repeat(100_000)]),
+  )
+  with_keeper(() => {
+    input =
+      concat(["layer a sponsor\ntext a Acme\non a\n", mistake, "\nlayer b clock\ntext b 7\non b\n"])
+    keeper = start_command("bug", piped_input: input)
+    expect keeper.wait_for_exit(1m) == 1
+    expect keeper.stdout().ends_with("\n    7 <Acme>\n") and not keeper.stdout().contains("down")
+    expect keeper.stderr().starts_with("keeper: line 4: ") and keeper.stderr().count("\n") == 1
   })
 }
 

@@ -2,6 +2,7 @@
 // test/crashes.py does the killing, and these stand in for what the keeper sees of it.
 
 import sim
+import ./renderer { Refusal }
 
 // The layers overlap, so a picture shows their order as well as their texts and frames.
 const templates = """
@@ -97,14 +98,14 @@ test "each picture is the wanted one, whatever came before" (frames: List<List<P
 // The calls at which a crash can come to light.
 type Call = take_off | build | set_text | set_frame | take_on | draw
 
-fn refuse_next(call: Call) {
+fn refuse_next(call: Call, refusal: Refusal = :needs_reset) {
   match call {
-    :take_off => Renderer.take_off.answer_next(:failed(:needs_reset))
-    :build => Renderer.build.answer_next(:failed(:needs_reset))
-    :set_text => Renderer.set_text.answer_next(:failed(:needs_reset))
-    :set_frame => Renderer.set_frame.answer_next(:failed(:needs_reset))
-    :take_on => Renderer.take_on.answer_next(:failed(:needs_reset))
-    :draw => Renderer.draw.answer_next(:failed(:needs_reset))
+    :take_off => Renderer.take_off.answer_next(:failed(refusal))
+    :build => Renderer.build.answer_next(:failed(refusal))
+    :set_text => Renderer.set_text.answer_next(:failed(refusal))
+    :set_frame => Renderer.set_frame.answer_next(:failed(refusal))
+    :take_on => Renderer.take_on.answer_next(:failed(refusal))
+    :draw => Renderer.draw.answer_next(:failed(refusal))
   }
 }
 
@@ -113,7 +114,7 @@ test "after a restart, the layers are back in their order, each with its text se
   var playout = Playout()
   expect playout.show(renderer, [layer("long", "1", 0), layer("short", "1", 0)]) is not none
 
-  refuse_next(each(Call.all))
+  refuse_next(each(Call.all), each(Refusal.all))
   expect playout.show(renderer, [layer("long", "2", 1), layer("middle", "2", 1)]) is none
   calls_before = Renderer.take_on.calls.size
   wanted = [layer("long", "3", 2), layer("middle", "4", 3), layer("short", "5", 4)]
@@ -129,7 +130,7 @@ test "after a restart, the layers are back in their order, each with its text se
 test "a restore whose reset is refused goes no further" {
   renderer = Renderer.open(templates)
   var playout = Playout()
-  Renderer.reset.answer_next(:failed(:needs_reset))
+  Renderer.reset.answer_next(:failed(each(Refusal.all)))
   expect playout.show(renderer, [layer("long", "1", 0)]) is none
   expect Renderer.take_on never called
 }
