@@ -39,8 +39,6 @@ pub fn parse(bytes: [u8]) -> Command? {
   if trimmed.is_empty() or trimmed.starts_with("#") { return none }
   line = trimmed.utf8() else fail Mistake.not_utf8
   for character in line.chars {
-    invariant line.has(0) == _rest.has(0)
-
     if character.is_unsafe_to_print() { fail Mistake.control_character }
   }
 

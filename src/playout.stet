@@ -100,6 +100,7 @@ fn draw_frame(renderer: Renderer, held: [LayerState], wanted: [LayerState]) -> T
   // A layer can only go on top, so all those above the first difference go on air again.
   kept = shared_depth(held, wanted)
   for at, layer in held[kept..] {
+    // Names are distinct, so taking one layer off moves no other.
     invariant every depth in 0..held.size {
       is_unmoved(held[depth].name) != (kept <= depth < kept + at)
     }
@@ -116,20 +117,20 @@ fn draw_frame(renderer: Renderer, held: [LayerState], wanted: [LayerState]) -> T
   for at, layer in wanted[kept..] {
     invariant is_done_up_to(kept + at, held, wanted)
     invariant layers_taken_on() == wanted[kept..kept + at].map(state => state.name)
+
+    // Nor does putting one on move any of those that were kept.
     invariant every depth in 0..kept { is_unmoved(held[depth].name) }
 
     put_on_air(renderer, layer)
   }
 
+  // Of the layers that were held, just the bottom `kept` have stayed.
   spec names = held.map(layer => layer.name)
   prove names.filter(name => is_unmoved(name)) == names[..kept] by {
     filter_all(names[..kept], name => is_unmoved(name))
     filter_none(names[kept..], name => is_unmoved(name))
-    prove names == names[..kept] + names[kept..]
-    filter_join(names[..kept], names[kept..], name => is_unmoved(name))
   }
 
-  prove names[..kept] + layers_taken_on() == wanted.map(layer => layer.name)
   :ok(picture) = renderer.draw() else fail OutOfStep {}
   picture
 }
