@@ -23,6 +23,8 @@
    same template, and at the frame that the clocks imply.
 5. A layer's text is set before it goes on air.
 6. A mistyped command changes nothing on air, and doesn't stop the keeper.
+7. A command changes only the layer that it names, and only `on` and `off` change the stacking order.
+8. Each picture has just the layers that are on air, as they are on its frame.
 
 ## Other rules
 - A countdown changes its last digit once a whole second or tenth has run, so it shows 0 only when

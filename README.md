@@ -45,21 +45,53 @@ A template file is UTF-8, and `#` begins a comment line. examples/basketball.cg 
 | `step FRAMES "ART"` | Shows ART for that many frames. A template's steps loop. The first run of `_` is where the text goes |
 
 ## What's proved
+**The clocks**
 - A clock's value is its preset, plus or minus the whole seconds or tenths in the frames that it has
   run, at the output's rate. A countdown stays at zero.
+- `start` starts a clock and `stop` stops it. A running clock gains every frame that passes, and the
+  passing of frames changes nothing else in the show.
 - A clock's value never goes backward from one frame to a later one, and no cue makes it jump. No
   command takes a running clock away, turns it around or changes its current value.
-- A stopped clock has exactly its value at the stop cue, on every later frame.
-- A command that the show refuses leaves it as it was.
-- Drawing a frame never puts a layer on air until the renderer has built it and accepted its text
-  and its frame. On an emptied renderer, a frame that's drawn has put on every layer that it was
-  given, in their order.
+- A stopped clock has exactly its value at the stop cue, until its own `start`, `clock` or `text`.
+- A clock's text reads back as its value, for any value that a clock can be set to. Which characters
+  it's written in is only tested.
+
+**The commands**
+- Once a line has been read as a command, the show gets it once, on the frame that's going out.
+  Which command a line's words stand for is only tested.
+- A command does to its own layer what the table above says, and leaves the other layers alone.
+- Only `on` and `off` change what's on air, or its order. `on` adds a layer on top, unless it's on
+  air already, and `off` leaves the others in their order.
+- The show refuses a command only if it names an unknown layer or template, builds a layer twice,
+  cues a layer that has no clock, or replaces a running clock. It refuses all of those.
+- A line that's mistyped or refused changes nothing in the show. Neither reading a command nor
+  carrying it out can panic, and no command holds a zero byte, which C couldn't take.
+
+**The renderer**
+- The layers that are sent for a frame are those on air, in their order. Each has its template, its
+  text or its clock's reading, and the frame that the clocks imply. They're worked out after any wait
+  for the renderer to restart.
+- Whenever the renderer is asked to draw, the calls that it has accepted leave it with just those
+  layers on air, in that order, with those templates, texts and frames.
+- A layer never goes on air until the renderer has built it and accepted its text and its frame.
+- At the start, and after a call that's refused or crashes, the renderer is sent nothing but a reset
+  until it has accepted one. The next picture then has every layer put back. A renderer that's
+  working is never reset.
+
+These proofs stop at the calls into C. They take it that each call does what cg/cg.h says, and that
+a renderer which has crashed refuses calls until it's reset. They say what's in a picture when
+there is one, but not that the keeper goes on drawing, or ever gets the renderer back.
+
+## What's checked as it runs
+- The system's clock never goes backward. If it did, the keeper would stop.
+- No name or text that goes to C holds a zero byte. If one did, the renderer would show as down.
 
 ## What's only tested
-- Reading commands, passing each cue to its clock, writing a clock's value as text, and working out
-  which layers are on air, in which order and at which frames.
-- Noticing a crash, emptying the new renderer before the layers go back, and keeping the layers up
-  to date between crashes. test/crashes.py kills the real renderer between calls, inside them and
-  as it restarts, and checks the pictures that come back.
-- The timing of frames and cues, including over a 45-minute half in simulated time.
-- All of the C code.
+- Splitting the input into lines and reading their words, the options, the frame rates' table, the
+  messages, the exit codes and printing the pictures. One test runs the whole keeper through generated
+  commands and crashes, beside a model that ticks three layers a frame at a time.
+- Noticing a crash, and coming back from it with the same templates. test/crashes.py kills the real
+  renderer between calls, inside them and as it restarts, and checks the pictures that come back.
+- That a picture goes out on each frame, and that a cue is read as it arrives, including during a
+  restart and over a 45-minute half in simulated time.
+- All of the C code. Generated runs of calls compare it with a model of what the proofs assume.
