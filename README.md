@@ -74,9 +74,9 @@ A template file is UTF-8, and `#` begins a comment line. examples/basketball.cg 
 - Whenever the renderer is asked to draw, the calls that it has accepted leave it with just those
   layers on air, in that order, with those templates, texts and frames.
 - A layer never goes on air until the renderer has built it and accepted its text and its frame.
-- At the start, and after a call that's refused or crashes, the renderer is sent nothing but a reset
-  until it has accepted one. The next picture then has every layer put back. A renderer that's
-  working is never reset.
+- At the start, and after a call that's refused or crashes, no layer is sent or drawn until the
+  renderer has accepted a reset, which empties it. The next picture then has every layer put back.
+  A renderer that's working is never reset.
 
 These proofs stop at the calls into C. They take it that each call does what cg/cg.h says, and that
 a renderer which has crashed refuses calls until it's reset. They say what's in a picture when
