@@ -67,6 +67,10 @@ pub fn run(renderer: Renderer, rate: Rate) -> Int {
   claim never uses Graphics except [Renderer.template_names, Playout.recover, Playout.draw]
   claim never uses Show.apply except [Desk.obey]
 
+  // Logs and plain prints block every task until they're read, which would make the cues late.
+  claim never uses Log
+  claim never uses Stdout except [io.write_stdout]
+
   show = Show(rate, renderer.template_names())
   began = Clock.monotonic()
   with Live = Desk { show, began } {
