@@ -39,6 +39,8 @@
 - Text that's wider than its field pushes the rest of the art to the right, and is cut only at the
   screen's edge. Each Unicode code point takes one cell, and a layer's blanks hide what's below them.
 - Frames that pass while the renderer or the output is slow are dropped. Cues are still taken.
+- While standard error is slow, the reports of refusals wait, and the keeper doesn't exit until
+  they're read. They hold up no cue and no picture.
 - A renderer that's down is tried again on every frame, without end. One that hangs is waited for.
 - When standard input ends, the keeper draws one more frame and exits. It saves nothing, so a match
   doesn't outlive the keeper's own process.

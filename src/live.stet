@@ -1,5 +1,5 @@
-// Runs the show in real time. One task takes commands and another draws, so a cue lands on the
-// frame that it arrives in, even while the renderer is restarting.
+// Runs the show in real time. One task takes commands, another draws and a third reports refusals,
+// so a cue lands on the frame that it arrives in, even while the renderer or a reader is slow.
 
 import io
 import tasks
@@ -7,9 +7,10 @@ import ./commands
 import ./frames { Frames, Rate }
 import ./playout { Playout }
 import ./renderer { Graphics, Renderer }
+import ./reports { Backlog }
 import ./shows { LayerState, Show }
 
-// What the two tasks share. Neither method waits, so the show's frames never go backward.
+// What the tasks share. No method waits, so the show's frames never go backward.
 type Desk { show: Show, began: MonotonicTime, is_closed: Bool = false }
 
 type Snapshot { frame: Frames, layers: List<LayerState>, is_last: Bool }
@@ -63,6 +64,14 @@ fn Desk.snapshot(edit self) -> Snapshot {
 
 // Runs until standard input ends, and returns the number of lines that were refused.
 pub fn run(renderer: Renderer, rate: Rate) -> Int {
+  with Backlog = reports.empty() {
+    refused = run_match(renderer, rate)
+    reports.write_rest()
+    refused
+  }
+}
+
+fn run_match(renderer: Renderer, rate: Rate) -> Int {
   // Only these draw or give commands, so their claims cover the whole match.
   claim never uses Graphics except [Renderer.template_names, Playout.recover, Playout.draw]
   claim never uses Show.apply except [Desk.obey]
@@ -74,22 +83,28 @@ pub fn run(renderer: Renderer, rate: Rate) -> Int {
   show = Show(rate, renderer.template_names())
   began = Clock.monotonic()
   with Live = Desk { show, began } {
-    (refused, _) = tasks.all(take_commands, () => draw_frames(renderer, rate, began))
+    (refused, _, _) =
+      tasks.all(take_commands, () => draw_frames(renderer, rate, began), reports.write_as_added)
     refused
   }
 }
 
 fn take_commands() -> Int {
+  // It writes to no stream itself, since the next cue would wait for that.
+  claim never uses Stdout
+  claim never uses network.io
+
   var line_number = 0, refused = 0
   io.each_stdin_line(line => {
     line_number += 1
     if Live.obey(line) is some(reason) {
-      Log.line("keeper: line {line_number}: {reason}")
+      reports.add("keeper: line {line_number}: {reason}")
       refused += 1
     }
   })
 
   Live.close()
+  reports.close()
   refused
 }
 
