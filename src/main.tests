@@ -122,6 +122,15 @@ test "after a restart, each layer is back at the frame that the clocks imply"
   })
 }
 
+test "a crash before the first picture is reported" with scenarios, Graphics = FakeGraphics {} {
+  with_keeper(() => {
+    Renderer.draw.answer_next(:failed(:needs_reset))
+    keeper = start_match("", "down 24")
+    _ = tasks.sleep(200ms)
+    expect finish(keeper) == ["0: the renderer is down", "1 24"]
+  })
+}
+
 test "a slow restart loses no cue, and its first picture is up to date"
     with scenarios, Graphics = FakeGraphics {} {
   with_keeper(() => {
