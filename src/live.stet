@@ -108,6 +108,8 @@ fn take_commands() -> Int {
   refused
 }
 
+type Output = picture(Text) | down
+
 // Frames that go by while the renderer or the output is slow are dropped, and not made up later.
 fn draw_frames(renderer: Renderer, rate: Rate, began: MonotonicTime) {
   // The renderer gets the show's latest layers, worked out after any wait for it to restart.
@@ -119,18 +121,18 @@ fn draw_frames(renderer: Renderer, rate: Rate, began: MonotonicTime) {
     after Playout.recover returned _ { Live.snapshot returned _ }
   }
 
-  var playout = Playout(), printed: Text? = none
+  var playout = Playout(), printed: Output? = none
   loop {
     playout.recover(renderer)
     Snapshot { frame, layers, is_last } = Live.snapshot()
-    picture = playout.draw(renderer, layers)
-    if picture != printed {
-      io.write_stdout(match picture {
-        some(rows) => "frame {frame}\n{rows}"
-        none => "frame {frame}: the renderer is down\n"
+    output = playout.draw(renderer, layers).map(rows => Output.picture(rows)) else :down
+    if printed != output {
+      io.write_stdout(match output {
+        :picture(rows) => "frame {frame}\n{rows}"
+        :down => "frame {frame}: the renderer is down\n"
       })
 
-      printed = picture
+      printed = output
     }
 
     if is_last { return }
