@@ -101,6 +101,23 @@ test "a field grows to fit its text, as far as the screen's edge" {
   expect renderer.picture() == "{row}\n\n"
 }
 
+test "a clock that outgrows the screen doesn't show part of its value" {
+  renderer = small_renderer()
+  renderer.air("clock", "spinner", "99")
+  expect renderer.picture() == "\n       /99\n"
+  expect renderer.set_text("clock", "100") is :ok and renderer.picture() == "\n       /…\n"
+}
+
+test "a score that grows under its neighbor doesn't show part of its value" {
+  renderer = Renderer.open(basketball)
+  expect renderer.reset() is :ok
+  renderer.air("home", "home", "MAVERICKS  99")
+  renderer.air("away", "away", "OTTERS 98")
+  expect renderer.picture() == "▌MAVERICKS  99│   OTTERS 98\n\n"
+  expect renderer.set_text("home", "MAVERICKS  102") is :ok
+  expect renderer.picture() == "▌MAVERICKS  … │   OTTERS 98\n\n"
+}
+
 test "the layer that went on air last is on top" {
   renderer = small_renderer()
   renderer.air("name", "left", "abcde")
