@@ -1,5 +1,7 @@
 // These tests call the real C library.
 
+import ./readings { Reading }
+
 const basketball: Str = embed "../examples/basketball.cg"
 
 test "the example's templates load" {
@@ -116,6 +118,41 @@ test "a score that grows under its neighbor doesn't show part of its value" {
   expect renderer.picture() == "▌MAVERICKS  99│   OTTERS 98\n\n"
   expect renderer.set_text("home", "MAVERICKS  102") is :ok
   expect renderer.picture() == "▌MAVERICKS  … │   OTTERS 98\n\n"
+}
+
+type Alignment = left | center | right
+type Column = Int where 0 <= it <= 11
+type Width = Int where 1 <= it <= 8
+
+// The neighbor is on top, `gap` cells after the field, if that's on the screen.
+data Layout { column: Column, width: Width, alignment: Alignment, gap: Column }
+
+test "wherever it is, a number shows whole if there's room, and otherwise not at all" (
+  layout: Layout,
+  ticks: u16,
+  has_minutes: Bool,
+  has_tenths: Bool,
+) {
+  Layout { column, width, alignment, gap } = layout
+  end = min(column + width + gap, 12)
+  renderer = Renderer.open("""
+    screen 12 1
+    template number {column} 0 {alignment.name}
+      step 1 "{"_".repeat(width)}"
+    template neighbor {end % 12} 0 left
+      step 1 " |"
+    """)
+  text = each("", "Cádiz ") + Reading { ticks, has_minutes, has_tenths }.text()
+  expect renderer.reset() is :ok
+  renderer.air("number", "number", text)
+  if end < 12 { renderer.air("neighbor", "neighbor", "") }
+
+  picture = renderer.picture()
+  if text.char_count() <= end - column {
+    expect picture.contains(text) and not picture.contains("…")
+  } else {
+    expect picture.contains("…") and not picture.bytes.any(byte => byte.is_digit())
+  }
 }
 
 test "the layer that went on air last is on top" {
