@@ -36,8 +36,10 @@
 - A layer's name can be used only once. A new layer's text is empty.
 - A command with a control character inside it, even a tab, is refused. Each refusal is reported on
   standard error, with its line's number.
-- Text that's wider than its field pushes the rest of the art to the right, and is cut only at the
-  screen's edge. Each Unicode code point takes one cell, and a layer's blanks hide what's below them.
+- Text that's wider than its field pushes the rest of the art to the right. If it would pass the
+  screen's edge or run under a higher layer, it's cut and ends in `…`. A number is never cut in two.
+- A field that runs off the screen ends at the edge, and its text is aligned in what's left.
+- Each Unicode code point takes one cell, and a layer's blanks hide what's below them.
 - Frames that pass while the renderer or the output is slow are dropped. Cues are still taken.
 - While standard error is slow, the reports of refusals wait, and the keeper doesn't exit until
   they're read. They hold up no cue and no picture.

@@ -13,7 +13,7 @@ typedef struct {
 
 struct cg_screen {
   const cg_templates *templates;
-  cg_layer *layers; /* They're drawn in this order, so the last is on top. */
+  cg_layer *layers; /* In stacking order, so the last is on top. */
   size_t layer_count;
 };
 
@@ -86,8 +86,9 @@ cg_status cg_take_off(cg_screen *screen, const char *name) {
   return CG_OK;
 }
 
-/* A cell points at its character, in a layer's art or text, and is NULL if it's blank. A pen fills
- * the cells of a row from left to right, and drops what's past the edge. */
+/* A cell points at its character, and is NULL until a layer takes it. Layers are drawn from the top
+ * down. A pen goes along a row from left to right, fills the cells that are free, and drops what's
+ * past the edge. */
 typedef const char *cg_cell;
 typedef struct {
   cg_cell *next, *end;
@@ -99,19 +100,21 @@ static size_t character_size(const char *character) {
   return size;
 }
 
-static size_t character_count(const char *text) {
+static size_t character_count(const char *text, size_t size) {
   size_t count = 0;
-  for (; *text; text += character_size(text)) count++;
+  for (size_t at = 0; at < size; at += character_size(text + at)) count++;
   return count;
 }
 
 static void put_text(cg_pen *pen, const char *text, size_t size) {
-  for (size_t at = 0; at < size && pen->next < pen->end; at += character_size(text + at))
-    *pen->next++ = text[at] == ' ' ? NULL : text + at;
+  for (size_t at = 0; at < size && pen->next < pen->end; at += character_size(text + at)) {
+    if (!*pen->next) *pen->next = text + at;
+    pen->next++;
+  }
 }
 
 static void put_blanks(cg_pen *pen, size_t count) {
-  for (; count > 0 && pen->next < pen->end; count--) *pen->next++ = NULL;
+  for (; count > 0; count--) put_text(pen, " ", 1);
 }
 
 static const char *art_at(const cg_template *template, uint64_t frame) {
@@ -121,25 +124,50 @@ static const char *art_at(const cg_template *template, uint64_t frame) {
   return step->art;
 }
 
-/* The field grows to fit its text, since a score or a clock that's cut short would be wrong. */
+/* Returns the size of the text's first `count` characters, less any number that they end in. */
+static size_t size_before_cut(const char *text, size_t count) {
+  size_t size = 0;
+  for (; count > 0; count--) size += character_size(text + size);
+  while (size > 0 && strchr("0123456789:.", text[size - 1])) size--;
+  return size;
+}
+
+/* The field grows to fit its text, as far as the edge or a layer above. Text that still doesn't fit
+ * is marked as cut, and never inside a number, since part of a score or a clock would be wrong. */
+static void put_field(cg_pen *pen, size_t width, cg_alignment alignment, const char *text) {
+  static const char cut_mark[] = "…";
+  size_t to_edge = (size_t)(pen->end - pen->next);
+  if (to_edge == 0) return;
+  if (width > to_edge) width = to_edge;
+  size_t room = width;
+  while (room < to_edge && !pen->next[room]) room++;
+
+  size_t size = strlen(text);
+  bool is_cut = character_count(text, size) > room;
+  if (is_cut) size = size_before_cut(text, room - 1);
+
+  size_t needed = character_count(text, size) + is_cut;
+  size_t spare = width > needed ? width - needed : 0;
+  size_t before = alignment == CG_LEFT ? 0 : alignment == CG_CENTER ? spare / 2 : spare;
+  put_blanks(pen, before);
+  put_text(pen, text, size);
+  if (is_cut) put_text(pen, cut_mark, strlen(cut_mark));
+  put_blanks(pen, spare - before);
+}
+
 static void put_layer(cg_pen *pen, const cg_layer *layer) {
   const char *art = art_at(layer->template, layer->frame);
   const char *field = art + strcspn(art, "_");
   put_text(pen, art, (size_t)(field - art));
   if (!*field) return;
 
-  size_t width = strspn(field, "_"), needed = character_count(layer->text);
-  size_t spare = width > needed ? width - needed : 0;
-  cg_alignment alignment = layer->template->alignment;
-  size_t before = alignment == CG_LEFT ? 0 : alignment == CG_CENTER ? spare / 2 : spare;
-  put_blanks(pen, before);
-  put_text(pen, layer->text, strlen(layer->text));
-  put_blanks(pen, spare - before);
+  size_t width = strspn(field, "_");
+  put_field(pen, width, layer->template->alignment, layer->text);
   put_text(pen, field + width, strlen(field + width));
 }
 
 static void write_row(const cg_cell *cells, size_t count, FILE *output) {
-  while (count > 0 && !cells[count - 1]) count--;
+  while (count > 0 && (!cells[count - 1] || *cells[count - 1] == ' ')) count--;
   for (size_t i = 0; i < count; i++) {
     if (cells[i]) fwrite(cells[i], 1, character_size(cells[i]), output);
     else putc(' ', output);
@@ -150,8 +178,8 @@ static void write_row(const cg_cell *cells, size_t count, FILE *output) {
 void cg_draw(const cg_screen *screen, FILE *output) {
   size_t columns = (size_t)screen->templates->columns, rows = (size_t)screen->templates->rows;
   cg_cell *cells = cg_allocated(calloc(columns * rows, sizeof *cells));
-  for (size_t i = 0; i < screen->layer_count; i++) {
-    const cg_layer *layer = &screen->layers[i];
+  for (size_t i = screen->layer_count; i > 0; i--) {
+    const cg_layer *layer = &screen->layers[i - 1];
     if (!layer->is_on_air) continue;
     cg_cell *row = cells + (size_t)layer->template->row * columns;
     put_layer(&(cg_pen){.next = row + layer->template->column, .end = row + columns}, layer);

@@ -97,7 +97,7 @@ test "text is aligned in its field, a character to a cell" {
 }
 
 test "a field grows to fit its text, as far as the screen's edge" {
-  (text, row) = each(("120:00", "[120:00]"), ("ééééééééééé", "[ééééééééé"))
+  (text, row) = each(("120:00", "[120:00]"), ("ééééééééééé", "[éééééééé…"))
   renderer = small_renderer()
   renderer.air("name", "right", text)
   expect renderer.picture() == "{row}\n\n"
