@@ -76,11 +76,12 @@ A template file is UTF-8, and `#` begins a comment line. examples/basketball.cg 
 - A layer never goes on air until the renderer has built it and accepted its text and its frame.
 - At the start, and after a call that's refused or crashes, no layer is sent or drawn until the
   renderer has accepted a reset, which empties it. The next picture then has every layer put back.
-  A renderer that's working is never reset.
+  It's reset only at the start, or after a frame that got no picture.
 
 These proofs stop at the calls into C. They take it that each call does what cg/cg.h says, and that
 a renderer which has crashed refuses calls until it's reset. They say what's in a picture when
-there is one, but not that the keeper goes on drawing, or ever gets the renderer back.
+there is one, but not that a working renderer always gives one, that the keeper goes on drawing, or
+that it ever gets the renderer back.
 
 ## What's checked as it runs
 - The system's clock never goes backward. If it did, the keeper would stop.

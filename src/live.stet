@@ -121,6 +121,9 @@ fn draw_frames(renderer: Renderer, rate: Rate, began: MonotonicTime) {
     after Playout.recover returned _ { Live.snapshot returned _ }
   }
 
+  // One Playout lasts the whole match, since a new one would reset a renderer that's working.
+  claim Playout.new.calls.size <= 1
+
   var playout = Playout(), printed: Output? = none
   loop {
     playout.recover(renderer)
