@@ -1,6 +1,16 @@
 # Notes
 
 ## Open questions about the spec
+- **Is a renderer that hangs to count as crashed?** The spec names only crashes, so the keeper waits
+  for it. The last picture stays, with its clocks frozen and no warning, and the keeper can't exit,
+  until someone kills the renderer. A time limit could report it as down, but couldn't end it.
+- **What should a number with no room show?** Part of it would be a wrong time or score, so it shows
+  `…`, as when a clock at the screen's edge goes from 99:59 to 100:00. It could move left instead.
+- **May a higher layer hide part of a clock?** It may, since that's what stacking is for. But a long
+  team name on a higher layer can then grow over 12:00 and leave just `0`. Keeping each text inside
+  its field would prevent that, and would cut texts that now fit.
+- **Should the match end with its input?** It does, so if the program that sends the cues dies, the
+  bug goes off air and the clocks are lost. The exit code doesn't say if the renderer was down.
 - **May a clock be reset?** The spec says that a clock counting down never shows more time than on
   the previous frame, but a shot clock has to go back to 24. Here the operator may put a new clock on
   a layer, and the rule holds for each clock from when it's set. That's refused while the old clock
@@ -34,15 +44,17 @@
 - `text` replaces a layer's clock, and like `clock` it's refused while that clock runs.
 - A repeated `start`, `stop`, `on` or `off` changes nothing. To raise a layer, take it off and on.
 - A layer's name can be used only once. A new layer's text is empty.
-- A command with a control character inside it, even a tab, is refused. Each refusal is reported on
-  standard error, with its line's number.
+- A command with a control character inside it, even a tab or a right-to-left mark, is refused. Each
+  refusal is reported on standard error, with its line's number.
+- A clock drops a leading zero, so one that's set to `05:00` shows `5:00`.
 - Text that's wider than its field pushes the rest of the art to the right. If it would pass the
   screen's edge or run under a higher layer, it's cut and ends in `…`. A number is never cut in two.
 - A field that runs off the screen ends at the edge, and its text is aligned in what's left.
-- Each Unicode code point takes one cell, and a layer's blanks hide what's below them.
+- Each Unicode code point takes one cell, so wide characters and separate accents shift their row.
+- A layer's blanks hide what's below them.
 - Frames that pass while the renderer or the output is slow are dropped. Cues are still taken.
 - While standard error is slow, the reports of refusals wait, and the keeper doesn't exit until
   they're read. They hold up no cue and no picture.
-- A renderer that's down is tried again on every frame, without end. One that hangs is waited for.
+- A renderer that's down is tried again on every frame, without end.
 - When standard input ends, the keeper draws one more frame and exits. It saves nothing, so a match
   doesn't outlive the keeper's own process.

@@ -20,7 +20,8 @@ at another frame rate, until Ctrl-D:
 
 The rate is 23.976, 24, 25 (the default), 29.97, 30, 50, 59.94 or 60. The program needs the folder
 main.foreign that's built beside it. It exits with 1 if it refused any command, and with 2 if it
-couldn't start, read its input or write its output.
+couldn't start, read its input or write its output. If the renderer crashes while it first loads the
+templates, before the match begins, the keeper exits with 101.
 
 ## Commands
 One to a line, on standard input. A line that begins with `#` is a comment.
@@ -66,6 +67,7 @@ A template file is UTF-8, and `#` begins a comment line. examples/basketball.cg 
   cues a layer that has no clock, or replaces a running clock. It refuses all of those.
 - A line that's mistyped or refused changes nothing in the show. Neither reading a command nor
   carrying it out can panic, and no command holds a zero byte, which C couldn't take.
+- During a match, the keeper makes none of the log or print calls that block until they're read.
 
 **The renderer**
 - The layers that are sent for a frame are those on air, in their order. Each has its template, its
@@ -94,5 +96,7 @@ that it ever gets the renderer back.
 - Noticing a crash, and coming back from it with the same templates. test/crashes.py kills the real
   renderer between calls, inside them and as it restarts, and checks the pictures that come back.
 - That a picture goes out on each frame, and that a cue is read as it arrives, including during a
-  restart and over a 45-minute half in simulated time.
-- All of the C code. Generated runs of calls compare it with a model of what the proofs assume.
+  restart and over a 45-minute half in simulated time. test/stalls.py pauses the terminal, and
+  leaves standard error unread.
+- All of the C code, and so how much of a layer's text can be seen. Generated runs of calls compare
+  it with a model of what the proofs assume, and check that a number with no room isn't cut in two.
