@@ -61,8 +61,29 @@ FakeGraphics is Graphics {
   }
 }
 
+// The example's layout, with no animation.
+const basketball = """
+  screen 48 2
+  template home 0 0 right
+    step 1 "▌____________ "
+  template away 14 0 right
+    step 1 "│____________ "
+  template game_clock 28 0 right
+    step 1 "│ ______ ·"
+  template shot_clock 38 0 right
+    step 1 "│ ____ ▐"
+  template sponsor 0 1 center
+    step 1 "▌ ›   ___________________________________   ‹ ▐"
+  template alert 16 1 center
+    step 1 "[ ___________ ]"
+  """
+
 fn with_keeper(scene: fn()) {
-  files: [(Str, [u8])] = [("bug", templates), ("wrong", "screen 9 1\nlayer")]
+  files: [(Str, [u8])] = [
+    ("bug", templates),
+    ("basketball", basketball),
+    ("wrong", "screen 9 1\nlayer"),
+  ]
   scenarios.run(main, autostart: false, files: files, scene)
 }
 
@@ -357,6 +378,57 @@ test "the first frame is printed, and then each that differs, picture or not" (d
     }
 
     expect finish(keeper) == changes
+  })
+}
+
+// Returns the last picture of a match that has these commands.
+fn basketball_picture(commands: Str) -> Text {
+  result = run_command("basketball", input: commands.replace("; ", "\n"))
+  expect result.exit_code == 0 and result.stderr == ""
+  result.stdout.lines().last_items(2).join("\n")
+}
+
+test "a long text or clock stops at its neighbor, whichever is on top" with scenarios {
+  setup = "layer home home; layer away away; layer game game_clock; layer shot shot_clock; "
+    + "text home HAWKS  0; text away OTTERS  0; clock game down 12:00; clock shot down 24"
+  with_keeper(() => {
+    for (commands, row) in [
+      (
+        "text away TIMBERWOLVES 102; on home; on game; on shot; on away",
+        "▌    HAWKS  0 │TIMBERWOLVES…│  12:00 ·│   24 ▐",
+      ),
+      (
+        "text away MAVERICKS 102; on home; on game; on shot; on away",
+        "▌    HAWKS  0 │MAVERICKS 102│  12:00 ·│   24 ▐",
+      ),
+      (
+        "text away TIMBERWOLVES 102; on home; on shot; on away",
+        "▌    HAWKS  0 │TIMBERWOLVES 102       │   24 ▐",
+      ),
+      (
+        "text away TIMBERWOLVES 102; on home; on game; on shot; on away; off game; "
+          + "text home TIMBERWOLVES 99; off home; on home",
+        "▌TIMBERWOLVES…│TIMBERWOLVES 102       │   24 ▐",
+      ),
+      (
+        "clock game up 100:00.0; on home; on away; on shot; on game",
+        "▌    HAWKS  0 │   OTTERS  0 │ 100:00.0│   24 ▐",
+      ),
+    ] {
+      expect basketball_picture("{setup}; {commands}") == "{row}\n"
+    }
+  })
+}
+
+test "a layer on top of another hides no more of it when its text is long" with scenarios {
+  setup = "layer sponsor sponsor; layer alert alert; text sponsor Brought to you by Café Núñez"
+  with_keeper(() => {
+    for (alert, row) in [
+      ("TIMEOUT", "▌ ›      Brought[   TIMEOUT   ] Núñez       ‹ ▐"),
+      ("TIMEOUT TIMBERWOLVES", "▌ ›      Brought[ TIMEOUT TIMB… Núñez       ‹ ▐"),
+    ] {
+      expect basketball_picture("{setup}; text alert {alert}; on sponsor; on alert") == "\n{row}"
+    }
   })
 }
 
