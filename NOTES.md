@@ -6,9 +6,6 @@
   until someone kills the renderer. A time limit could report it as down, but couldn't end it.
 - **What should a number with no room show?** Part of it would be a wrong time or score, so it shows
   `…`, as when a clock at the screen's edge goes from 99:59 to 100:00. It could move left instead.
-- **May a higher layer hide part of a clock?** It may, since that's what stacking is for. But a long
-  team name on a higher layer can then grow over 12:00 and leave just `0`. Keeping each text inside
-  its field would prevent that, and would cut texts that now fit.
 - **Should the match end with its input?** It does, so if the program that sends the cues dies, the
   bug goes off air and the clocks are lost. The exit code doesn't say if the renderer was down.
 - **May a clock be reset?** The spec says that a clock counting down never shows more time than on
@@ -35,6 +32,8 @@
 6. A mistyped command changes nothing on air, and doesn't stop the keeper.
 7. A command changes only the layer that it names, and only `on` and `off` change the stacking order.
 8. Each picture has just the layers that are on air, as they are on its frame.
+9. However long a text is, it never covers any of another on-air layer that it wouldn't cover if it
+   fitted.
 
 ## Other rules
 - A countdown changes its last digit once a whole second or tenth has run, so it shows 0 only when
@@ -47,8 +46,13 @@
 - A command with a control character inside it, even a tab or a right-to-left mark, is refused. Each
   refusal is reported on standard error, with its line's number.
 - A clock drops a leading zero, so one that's set to `05:00` shows `5:00`.
-- Text that's wider than its field pushes the rest of the art to the right. If it would pass the
-  screen's edge or run under a higher layer, it's cut and ends in `…`. A number is never cut in two.
+- A layer's *own cells* are those that its art takes on that frame when its text fits its field.
+  Where templates overlap, the higher layer's own cells hide the lower's.
+- A text or a clock that's wider than its field pushes the rest of the art to the right. Both stop at
+  the first cell beyond their own that's the own cell of another layer on air, above or below. Text
+  also stops at a higher layer, and at the screen's edge.
+- Pushed art with no room is dropped. Text with no room is cut and ends in `…`, and is whole again
+  once there's room. A number is never cut in two.
 - A field that runs off the screen ends at the edge, and its text is aligned in what's left.
 - Each Unicode code point takes one cell, so wide characters and separate accents shift their row.
 - A layer's blanks hide what's below them.

@@ -88,7 +88,7 @@ cg_status cg_take_off(cg_screen *screen, const char *name) {
 
 /* A cell points at its character, and is NULL until a layer takes it. Layers are drawn from the top
  * down. A pen goes along a row from left to right, fills the cells that are free, and drops what's
- * past the edge. */
+ * past its end, which is the screen's edge or another layer's own cell. */
 typedef const char *cg_cell;
 typedef struct {
   cg_cell *next, *end;
@@ -132,15 +132,15 @@ static size_t size_before_cut(const char *text, size_t count) {
   return size;
 }
 
-/* The field grows to fit its text, as far as the edge or a layer above. Text that still doesn't fit
- * is marked as cut, and never inside a number, since part of a score or a clock would be wrong. */
+/* The field grows to fit its text, as far as the pen's end or a layer above. Text that still doesn't
+ * fit is marked as cut, never inside a number, since part of a score or a clock would be wrong. */
 static void put_field(cg_pen *pen, size_t width, cg_alignment alignment, const char *text) {
   static const char cut_mark[] = "…";
-  size_t to_edge = (size_t)(pen->end - pen->next);
-  if (to_edge == 0) return;
-  if (width > to_edge) width = to_edge;
+  size_t to_end = (size_t)(pen->end - pen->next);
+  if (to_end == 0) return;
+  if (width > to_end) width = to_end;
   size_t room = width;
-  while (room < to_edge && !pen->next[room]) room++;
+  while (room < to_end && !pen->next[room]) room++;
 
   size_t size = strlen(text);
   bool is_cut = character_count(text, size) > room;
@@ -175,15 +175,38 @@ static void write_row(const cg_cell *cells, size_t count, FILE *output) {
   putc('\n', output);
 }
 
+/* A layer's own cells are those that its art takes on this frame if its text fits. Returns the column
+ * after them. */
+static size_t own_end(const cg_layer *layer, size_t columns) {
+  const char *art = art_at(layer->template, layer->frame);
+  size_t end = (size_t)layer->template->column + character_count(art, strlen(art));
+  return end < columns ? end : columns;
+}
+
+/* Returns a flag for each cell, row by row, which says whether it's the own cell of a layer on air. */
+static bool *find_owned_cells(const cg_screen *screen, size_t columns, size_t rows) {
+  bool *is_owned = cg_allocated(calloc(columns * rows, sizeof *is_owned));
+  for (size_t i = 0; i < screen->layer_count; i++) {
+    const cg_layer *layer = &screen->layers[i];
+    if (!layer->is_on_air) continue;
+    size_t row = (size_t)layer->template->row * columns, end = own_end(layer, columns);
+    for (size_t column = (size_t)layer->template->column; column < end; column++) is_owned[row + column] = true;
+  }
+  return is_owned;
+}
+
 void cg_draw(const cg_screen *screen, FILE *output) {
   size_t columns = (size_t)screen->templates->columns, rows = (size_t)screen->templates->rows;
   cg_cell *cells = cg_allocated(calloc(columns * rows, sizeof *cells));
+  bool *is_owned = find_owned_cells(screen, columns, rows);
   for (size_t i = screen->layer_count; i > 0; i--) {
     const cg_layer *layer = &screen->layers[i - 1];
     if (!layer->is_on_air) continue;
-    cg_cell *row = cells + (size_t)layer->template->row * columns;
-    put_layer(&(cg_pen){.next = row + layer->template->column, .end = row + columns}, layer);
+    size_t row = (size_t)layer->template->row * columns, end = own_end(layer, columns);
+    while (end < columns && !is_owned[row + end]) end++;
+    put_layer(&(cg_pen){.next = cells + row + layer->template->column, .end = cells + row + end}, layer);
   }
   for (size_t row = 0; row < rows; row++) write_row(cells + row * columns, columns, output);
+  free(is_owned);
   free(cells);
 }

@@ -168,6 +168,7 @@ const letters = ["a", "b", "c", "d"]
 const row_size = 16
 
 fn Strip.own_end(self) -> Int { min(@column + @lead + @width + @tail, row_size) }
+fn Strip.field_size(self) -> TextSize { min(@width, row_size - @column - @lead) }
 fn Strip.owns(self, cell: Int) -> Bool { @column <= cell < @own_end() }
 
 // Returns the cells that the renderer draws. Art that would fill the row is on another frame of
@@ -195,7 +196,7 @@ fn drawn_row(strips: [Strip]) -> List<Char> {
 }
 
 test "however long a text is, it changes nothing that shows of another layer" (strips: Strips) {
-  fitting = strips.map(strip => Strip { ..strip, text_size: strip.width })
+  fitting = strips.map(strip => Strip { ..strip, text_size: strip.field_size() })
   before = drawn_row(fitting)
   for at, strip in strips {
     var grown = copy fitting
