@@ -1,17 +1,12 @@
 #!/usr/bin/env python3
 """Kills the built keeper's real renderer again and again, and checks every picture that it prints."""
-import glob
 import os
 import random
 import signal
 import subprocess
-import sys
 import time
 
-if not os.path.isdir("/proc/self"):
-    with open(os.environ["SKIP_FILE"], "w") as reason:
-        reason.write("finding the renderer's process needs /proc")
-    sys.exit(0)
+from processes import renderer_processes
 
 RATE, LOOP = 50, 10_000
 ROWS = 1000  # A large screen takes long enough to draw that some kills land inside that call.
@@ -36,28 +31,10 @@ def send(*commands):
     keeper.stdin.flush()
 
 
-def renderer_processes():
-    parents, renderers = {}, []
-    for folder in glob.glob("/proc/[0-9]*"):
-        try:
-            with open(f"{folder}/stat") as stat, open(f"{folder}/cmdline", "rb") as command:
-                process = int(os.path.basename(folder))
-                parents[process] = int(stat.read().rsplit(")", 1)[1].split()[1])
-                if b"src.renderer" in command.read():
-                    renderers.append(process)
-        except OSError:
-            pass  # It has just ended.
-
-    def is_ours(process):
-        return process == keeper.pid or (process in parents and is_ours(parents[process]))
-
-    return list(filter(is_ours, renderers))
-
-
 def signal_renderer(kind):
     """Returns false if there was no renderer at that moment."""
     try:
-        os.kill(renderer_processes()[0], kind)
+        os.kill(renderer_processes(keeper)[0], kind)
         return True
     except (IndexError, ProcessLookupError):
         return False
