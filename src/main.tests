@@ -15,6 +15,8 @@ const templates = """
     step 1 "<_>"
   """
 
+type Call = take_off | build | set_text | set_frame | take_on | draw
+
 // Its picture is the texts that are on air, from the bottom up.
 shared type FakeGraphics {
   texts: Map<Text, Text> = Map(),
@@ -22,6 +24,11 @@ shared type FakeGraphics {
   on_air: List<Text> = [],
   has_crashed: Bool = false,
   restart_ms: Int = 0,
+  next_delays_ms: Map<Call, Int> = Map(),
+}
+
+fn FakeGraphics.delay(edit self, call: Call) {
+  if @next_delays_ms.swap_remove(call) is some(ms) { Sim.delay(ms) }
 }
 
 FakeGraphics is Graphics {
@@ -33,29 +40,37 @@ FakeGraphics is Graphics {
     :ok
   }
 
-  fn build(self, _: Renderer, _layer: Str, _template: Str) -> Renderer.build { :ok }
+  fn build(edit self, _: Renderer, _layer: Str, _template: Str) -> Renderer.build {
+    @delay(:build)
+    :ok
+  }
 
   fn set_frame(edit self, _: Renderer, layer: Str, frame: Frames) -> Renderer.set_frame {
+    @delay(:set_frame)
     @frames[layer] = frame
     :ok
   }
 
   fn set_text(edit self, _: Renderer, layer: Str, text: Str) -> Renderer.set_text {
+    @delay(:set_text)
     @texts[layer] = text
     :ok
   }
 
   fn take_on(edit self, _: Renderer, layer: Str) -> Renderer.take_on {
+    @delay(:take_on)
     @on_air.push(layer)
     :ok
   }
 
   fn take_off(edit self, _: Renderer, layer: Str) -> Renderer.take_off {
+    @delay(:take_off)
     @on_air.retain(other => other != layer)
     :ok
   }
 
-  fn draw(self, _: Renderer) -> Renderer.draw {
+  fn draw(edit self, _: Renderer) -> Renderer.draw {
+    @delay(:draw)
     if @has_crashed { return :failed(:needs_reset) }
     :ok(@on_air.map(layer => @texts.get(layer) else "?").join(" ") + "\n")
   }
@@ -163,6 +178,94 @@ test "a slow restart loses no cue, and its first picture is up to date"
     keeper.type_text("stop game\n")
     _ = tasks.sleep(10s)
     expect finish(keeper)[2..] == ["11: the renderer is down", "137 22"]
+  })
+}
+
+type Millis = Int where 0 <= it <= 3000
+
+test "any call that takes over a second is reported, and no quicker one is" (
+  call: Call,
+  drawn_ms: Millis,
+) with scenarios, Graphics = FakeGraphics {} {
+  delay_ms = each(drawn_ms, 999, 1001, 3_600_000)
+
+  // A task that resumes late would blur the times.
+  sim.set_max_delay(0s)
+  with_keeper(() => {
+    keeper = start_match("", "up 0.0")
+    keeper.type_text("layer ad sponsor\ntext ad Old\non ad\n")
+    _ = tasks.sleep(400ms)
+    Graphics.next_delays_ms[call] = delay_ms
+    keeper.type_text("off game\non game\n")  // Frame 11 makes every kind of call, at 440 ms.
+    _ = tasks.sleep(500ms)
+    keeper.type_text("stop game\ntext ad New\noff ad\non ad\n")  // Frame 22.
+    _ = tasks.sleep(531ms)
+    expect not keeper.stdout().contains("down")
+    _ = tasks.sleep(500ms)
+    printed = keeper.stdout()
+    _ = tasks.sleep(3s)
+    expect keeper.stdout() == printed and printed.ends_with("\n0.8 New\n")
+
+    frames = finish(keeper)
+    if delay_ms > 1000 {
+      expect frames.last_items(2) == ["11: the renderer is down", "36 0.8 New"]
+    } else {
+      expect not printed.contains("down") and Renderer.reset.calls.size == 1
+    }
+  })
+}
+
+test "a renderer whose calls are all slow, but each in time, is left alone"
+    with scenarios, Graphics = FakeGraphics {} {
+  with_keeper(() => {
+    keeper = start_match("", "down 24")
+    _ = tasks.sleep(400ms)
+    for call in Call.all { Graphics.next_delays_ms[call] = 900 }
+    keeper.type_text("off game\nlayer ad sponsor\ntext ad Acme\non ad\n")
+    _ = tasks.sleep(6s)
+    expect finish(keeper) == ["0", "1 24", "11 Acme"]
+    expect Renderer.reset.calls.size == 1 and Graphics.next_delays_ms.is_empty()
+  })
+}
+
+test "a hang before the first picture is reported" with scenarios, Graphics = FakeGraphics {} {
+  with_keeper(() => {
+    Graphics.restart_ms = 3_600_000
+    keeper = start_match("", "down 24")
+    _ = tasks.sleep(1.49s)
+    expect keeper.stdout().contains(": the renderer is down\n")
+  })
+}
+
+test "a restart may take an hour, unless the input ends"
+    with scenarios, Graphics = FakeGraphics {} {
+  with_keeper(() => {
+    keeper = start_match("", "up 0")
+    _ = tasks.sleep(400ms)
+    Graphics.has_crashed = true
+    Graphics.restart_ms = 3_600_000
+    _ = tasks.sleep(1h + 500ms)
+    expect keeper.stdout().ends_with("\n3600\n") and Renderer.reset.calls.size == 2
+
+    Graphics.has_crashed = true
+    Graphics.restart_ms = 3_600_000
+    _ = tasks.sleep(each(0s, 1m))
+    keeper.close_input()
+    expect keeper.wait_for_exit(15s) == 0
+    expect keeper.stdout().ends_with(": the renderer is down\n")
+  })
+}
+
+test "a restart that ends soon after the input does still gets its last picture"
+    with scenarios, Graphics = FakeGraphics {} {
+  with_keeper(() => {
+    keeper = start_match("", "down 24")
+    _ = tasks.sleep(400ms)
+    Graphics.has_crashed = true
+    Graphics.restart_ms = 9000
+    _ = tasks.sleep(200ms)
+    keeper.close_input()
+    expect keeper.wait_for_exit(15s) == 0 and keeper.stdout().ends_with("\n15\n")
   })
 }
 

@@ -5,6 +5,7 @@ import concurrent.futures
 import contextlib
 import os
 import queue
+import re
 import shutil
 import signal
 import subprocess
@@ -37,7 +38,8 @@ def build_with_faults():
     shutil.copy(f"{PROJECT}/package.stet", "faulty")
     shutil.copy(f"{PROJECT}/test/faults.h", "faulty/cg")
     with open(f"{PROJECT}/src/renderer.c") as source, open("faulty/src/renderer.c", "w") as glue:
-        glue.write(source.read().replace('#include "cg.h"', '#include "cg.h"\n#include "faults.h"'))
+        code = source.read().replace('#include "cg.h"', '#include "cg.h"\n#include "faults.h"')
+        glue.write(re.sub(r"renderer_Renderer_(\w+)\([^{]*\{", r'\g<0> on_entry("\1");', code))
     subprocess.run(["stet", "build", "src/main.stet", "--dev", "-o", "keeper"], cwd="faulty", check=True)
     return os.path.abspath("faulty/keeper")
 
@@ -49,9 +51,9 @@ def tenths(frames):
 class Match:
     """A keeper with two running clocks, whose frames are read as they come."""
 
-    def __init__(self, program):
+    def __init__(self, program, fault=""):
         with tempfile.NamedTemporaryFile("w", dir=".", delete=False) as file:
-            file.write(TEMPLATES)
+            file.write(f"#!{fault}\n{TEMPLATES}")
         self.keeper = subprocess.Popen(
             [program, file.name], stdin=subprocess.PIPE, stdout=subprocess.PIPE, text=True)
         self.frames = queue.Queue()
@@ -74,7 +76,7 @@ class Match:
 
     def next_frame(self):
         try:
-            return self.frames.get(timeout=20)
+            return self.frames.get(timeout=10)
         except queue.Empty:
             raise AssertionError("nothing was printed") from None
 
@@ -91,7 +93,8 @@ class Match:
     def start(self):
         names = ["fault", "game", "shot", "a", "b"]
         self.send(*(f"layer {name} {name}" for name in names), "clock game up 0.0", "clock shot up 0.0")
-        self.next_frame()
+        while not self.next_frame().rows:
+            pass
         self.started = self.send(*(f"on {name}" for name in names), "start game", "start shot")
         while (frame := self.next_frame()).rows[3] != "abb" or frame.rows[1].startswith("0 "):
             pass
@@ -100,6 +103,7 @@ class Match:
     def expect_down(self, hung):
         """The hang is reported once it has lasted a second, and no picture stands for 1.5 s."""
         while (frame := self.next_frame()).rows:
+            assert frame.arrived < hung + 0.9, f"a picture came after the hang: {frame}"
             self.last = frame
         assert hung + 0.9 < frame.arrived < self.last.arrived + 1.5, (hung, self.last, frame)
 
@@ -115,6 +119,13 @@ class Match:
             assert self.last.rows == [f"{game} {tenths(game)}", f"{shot} {tenths(shot)}", "mended", "abb"], self.last
             self.last = self.next_frame()
 
+    def expect_unbroken(self, seconds):
+        renderers, until = renderer_processes(self.keeper), time.monotonic() + seconds
+        while self.last.arrived < until:
+            self.last = self.next_frame()
+            assert self.last.rows and self.last.rows[3] == "abb", self.last
+        assert renderer_processes(self.keeper) == renderers
+
     def expect_exit(self, code):
         renderers = renderer_processes(self.keeper)
         self.keeper.stdin.close()
@@ -123,19 +134,64 @@ class Match:
         assert not any(os.path.exists(f"/proc/{process}/exe") for process in renderers), "a renderer is left"
 
 
-def check_stuck():
+def check_hang(fault):
     with Match(FAULTY) as match:
         match.start()
-        hung = match.send("text fault !stuck set_text")
-        time.sleep(0.5)
-        stopped = match.send("stop game", "text fault mended")
+        hung = match.send(f"text fault !{fault}")
+        time.sleep(0.15)
+        match.send("off a", "on a")  # This makes every kind of call.
+        time.sleep(0.4)
+        stopped = match.send("stop game", "text fault mended", "off b", "on b")
         match.expect_down(hung)
         match.expect_back(hung + 3, stopped)
+        match.expect_exit(0)
 
-        # This time the text stays, so each new renderer hangs too, and then the input ends.
+
+def check_stuck_again():
+    """The text stays, so each new renderer hangs too, until it's mended or the input ends."""
+    with Match(FAULTY) as match:
+        match.start()
+        match.expect_down(match.send("text fault !stuck set_text"))
+        time.sleep(2.5)
+        stopped = match.send("stop game", "text fault mended")
+        match.expect_back(stopped + 3, stopped)
         match.expect_down(match.send("text fault !stuck set_text"))
         time.sleep(1.5)
         match.expect_exit(0)
+
+
+def check_stuck_first_reset():
+    with Match(FAULTY, "stuck reset") as match:
+        assert match.next_frame().rows is None
+        renderers = renderer_processes(match.keeper)
+        time.sleep(2)
+        assert set(renderer_processes(match.keeper)).isdisjoint(renderers)
+        match.expect_exit(0)
+
+
+def check_late_first_reset():
+    with Match(FAULTY, "late reset") as match:
+        assert match.next_frame().rows is None
+        match.start()
+        match.expect_unbroken(1.5)
+
+
+def check_slow_calls():
+    """These calls take too long together, but each is in time."""
+    with Match(FAULTY) as match:
+        match.start()
+        match.send("text fault !slow set_frame")
+        match.expect_unbroken(3)
+
+
+def check_slow_load():
+    with Match(FAULTY, "slow load") as match:
+        match.start()
+        hung = match.send("text fault !stuck draw")
+        match.expect_down(hung)
+        time.sleep(1)
+        stopped = match.send("stop game", "text fault mended")
+        match.expect_back(hung + 3 + 3, stopped)
 
 
 def check_frozen(release):
@@ -156,8 +212,13 @@ def check_frozen(release):
         match.expect_exit(1 if is_mistyped else 0)
 
 
+signal.alarm(200)  # Each keeper ends when its input does.
 FAULTY = build_with_faults()
-CHECKS = [(check_frozen, signal.SIGCONT), (check_frozen, signal.SIGKILL), (check_stuck,)]
+CALLS = ["take_off", "build", "set_text", "set_frame", "take_on", "draw"]
+CHECKS = [
+    (check_frozen, signal.SIGCONT), (check_frozen, signal.SIGKILL), (check_slow_load,), (check_slow_calls,),
+    (check_stuck_again,), (check_stuck_first_reset,), (check_late_first_reset,),
+    *((check_hang, f"{kind} {call}") for call in CALLS for kind in ["stuck", "late"])]
 with concurrent.futures.ThreadPoolExecutor(4) as pool:
     runs = [pool.submit(*check) for check in CHECKS]
 for (check, *arguments), run in zip(CHECKS, runs):

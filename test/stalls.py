@@ -32,6 +32,7 @@ def read_until(call, output):
     """Returns the number of the first frame that shows this call, and the clock's value on it."""
     for line in output:
         words = line.split()
+        assert words[-1:] != ["down"], "a renderer that waited on the keeper's output was taken as hung"
         if words[:1] == ["frame"]:
             number = int(words[1])
         elif words[1:] == [call]:
