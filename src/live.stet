@@ -6,7 +6,7 @@ import tasks
 import ./commands
 import ./frames { Frames, Rate }
 import ./playout { Playout }
-import ./renderer { Graphics, Renderer }
+import ./renderer { Graphics, Renderer, answer_limit }
 import ./reports { Backlog }
 import ./shows { LayerState, Show }
 
@@ -16,7 +16,13 @@ type Desk { show: Show, began: MonotonicTime, is_closed: Bool = false }
 type Snapshot { frame: Frames, layers: List<LayerState>, is_last: Bool }
   claim @layers.all_distinct(layer => layer.name)
 
-shared port Live = Desk { obey, close, snapshot }
+shared port Live = Desk { obey, close, has_closed, snapshot }
+
+const closing = tasks.Notify.new()
+
+// How long the last picture waits for a restart. With a call that hangs before that and another
+// after it, the keeper still exits within 15 seconds of its input's end.
+const last_restart_limit = 10s
 
 fn Desk.catch_up(edit self) {
   claim @show.is_same_but_later(old @show) and @began == old @began and @is_closed == old @is_closed
@@ -51,7 +57,12 @@ fn Desk.obey(edit self, line: [u8]) -> LogLine? {
   none
 }
 
-fn Desk.close(edit self) { @is_closed = true }
+fn Desk.close(edit self) {
+  @is_closed = true
+  closing.wake_all()
+}
+
+fn Desk.has_closed(self) -> Bool { @is_closed }
 
 fn Desk.snapshot(edit self) -> Snapshot {
   claim @show.is_same_but_later(old @show) and @began == old @began
@@ -108,6 +119,10 @@ fn take_commands() -> Int {
   refused
 }
 
+fn wait_out_last_restart() {
+  if closing.wait_until(forever, () => Live.has_closed()) { _ = tasks.sleep(last_restart_limit) }
+}
+
 type Output = picture(Text) | down
 
 // Frames that go by while the renderer or the output is slow are dropped, and not made up later.
@@ -126,7 +141,13 @@ fn draw_frames(renderer: Renderer, rate: Rate, began: MonotonicTime) {
 
   var playout = Playout(), printed: Output? = none
   loop {
-    playout.recover(renderer)
+    // Loading the templates may take any time, but only once the operator knows that it's down.
+    if printed == :down {
+      tasks.cancel_when(() => playout.recover(renderer), wait_out_last_restart)
+    } else {
+      tasks.limit_waits(answer_limit, () => playout.recover(renderer))
+    }
+
     Snapshot { frame, layers, is_last } = Live.snapshot()
     output = playout.draw(renderer, layers).map(rows => Output.picture(rows)) else :down
     if printed != output {

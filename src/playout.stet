@@ -6,7 +6,7 @@ import tasks
 import ./renderer { Graphics, Renderer }
 import ./shows { LayerState }
 
-// A call wasn't carried out, so what the renderer holds is no longer known.
+// A call was refused or not answered in time, so what the renderer holds is no longer known.
 data OutOfStep {}
 
 pub type Playout {
@@ -37,7 +37,7 @@ pub fn Playout.recover(edit self, renderer: Renderer) {
   if is_empty { @held = List() }
 }
 
-// Returns the picture of these layers, or none if the renderer has crashed and not yet recovered.
+// Returns the picture of these layers, or none if the renderer has crashed or hung and isn't back.
 pub fn Playout.draw(edit self, renderer: Renderer, take wanted: List<LayerState>) -> Text? {
   proved require wanted.all_distinct(layer => layer.name)
   claim @held == if result is none { none } else { some(wanted) }
@@ -77,7 +77,7 @@ fn draw_frame(renderer: Renderer, held: [LayerState], wanted: [LayerState]) -> T
   claim before Renderer.take_off(layer: name) { Renderer.take_on(layer: name) never called }
   claim before Renderer.build(layer: name) { is_untouched(name) }
 
-  // The renderer is left as it was drawn, and only a call that it refuses loses the picture.
+  // The renderer is left as it was drawn, and only a refused or unanswered call loses the picture.
   claim after Renderer.draw(_) returned _ { is_left_alone() }
   claim if succeeds {
     last Renderer.draw returned :ok(picture) and picture == result
