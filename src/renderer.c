@@ -2,7 +2,9 @@
 // files: cg
 // cc: -Icg cg/templates.c cg/screen.c
 #include <pthread.h>
+#include <signal.h>
 #include <stdlib.h>
+#include <unistd.h>
 #include "cg.h"
 #include "stet.h"
 
@@ -25,6 +27,7 @@ static StetOutcome renderer_Renderer_open(Text template_file, StetOutcome ok(Ren
   if (!self) abort();
   *self = (Renderer){.templates = templates};
   pthread_mutex_init(&self->lock, NULL);
+  signal(SIGALRM, SIG_DFL);  // Whoever started the keeper may have had it ignored.
   return ok(self);
 }
 
@@ -42,24 +45,38 @@ static TextList renderer_Renderer_template_names(Renderer *self) {
   return names;
 }
 
-static StetOutcome renderer_Renderer_reset(Renderer *self, StetOutcome ok(void)) {
+// Stet can't interrupt a call, so if the library is stuck, an alarm ends this whole process. The
+// time is renderer.stet's answer_limit.
+enum { ANSWER_LIMIT_SECONDS = 1 };
+
+static void enter_library(Renderer *self) {
   pthread_mutex_lock(&self->lock);
+  alarm(ANSWER_LIMIT_SECONDS);
+}
+
+static void leave_library(Renderer *self) {
+  alarm(0);
+  pthread_mutex_unlock(&self->lock);
+}
+
+static StetOutcome renderer_Renderer_reset(Renderer *self, StetOutcome ok(void)) {
+  enter_library(self);
   if (self->screen) cg_free_screen(self->screen);
   self->screen = cg_new_screen(self->templates);
-  pthread_mutex_unlock(&self->lock);
+  leave_library(self);
   return ok();
 }
 
 // Returns false, without the lock, if there's no screen yet.
 static bool lock_screen(Renderer *self) {
-  pthread_mutex_lock(&self->lock);
+  enter_library(self);
   if (self->screen) return true;
-  pthread_mutex_unlock(&self->lock);
+  leave_library(self);
   return false;
 }
 
 static StetOutcome unlock_with(Renderer *self, cg_status status, StetOutcome ok(void)) {
-  pthread_mutex_unlock(&self->lock);
+  leave_library(self);
   switch (status) {
     case CG_OK: return ok();
     case CG_NO_SUCH_TEMPLATE: return fail_with_Refusal(Refusal_no_such_template);
@@ -100,7 +117,7 @@ static StetOutcome renderer_Renderer_draw(Renderer *self, StetOutcome ok(Text re
   FILE *output = open_memstream(&data, &size);
   if (!output) abort();
   cg_draw(self->screen, output);
-  pthread_mutex_unlock(&self->lock);
+  leave_library(self);
   if (ferror(output) || fclose(output) != 0) abort();
 
   Text picture = stet_text(data, size);
