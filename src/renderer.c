@@ -49,9 +49,16 @@ static TextList renderer_Renderer_template_names(Renderer *self) {
 // time is renderer.stet's answer_limit.
 enum { ANSWER_LIMIT_SECONDS = 1 };
 
-static void enter_library(Renderer *self) {
+// Returns false, without the lock, if the keeper has given up on this call. Later calls may have
+// overtaken it and put the layers back, and it would undo their work.
+static bool enter_library(Renderer *self) {
   pthread_mutex_lock(&self->lock);
+  if (stet_is_canceled()) {
+    pthread_mutex_unlock(&self->lock);
+    return false;
+  }
   alarm(ANSWER_LIMIT_SECONDS);
+  return true;
 }
 
 static void leave_library(Renderer *self) {
@@ -60,16 +67,16 @@ static void leave_library(Renderer *self) {
 }
 
 static StetOutcome renderer_Renderer_reset(Renderer *self, StetOutcome ok(void)) {
-  enter_library(self);
+  if (!enter_library(self)) return fail_with_Refusal(Refusal_needs_reset);
   if (self->screen) cg_free_screen(self->screen);
   self->screen = cg_new_screen(self->templates);
   leave_library(self);
   return ok();
 }
 
-// Returns false, without the lock, if there's no screen yet.
+// Returns false, without the lock, if the call is too late or there's no screen yet.
 static bool lock_screen(Renderer *self) {
-  enter_library(self);
+  if (!enter_library(self)) return false;
   if (self->screen) return true;
   leave_library(self);
   return false;

@@ -18,9 +18,11 @@ static bool is_fault(const char *kind, const char *call) {
   return strcmp(fault, name) == 0;
 }
 
-/* hangs.py puts this at the top of each of the glue's calls. */
-static void on_entry(const char *call) {
+/* hangs.py puts this at the top of each of the glue's calls. It passes over two layers, on which a late
+ * call could do no harm that shows. */
+static void on_entry(const char *call, const char *layer) {
   static int late_calls;
+  if (strcmp(layer, "fault") == 0 || strcmp(layer, "b") == 0) return;
   if (is_fault("late", call) && late_calls++ == 0) usleep(1500000);
 }
 

@@ -32,6 +32,11 @@ template b 1 3 left\nstep 1 "bb"
 Frame = collections.namedtuple("Frame", "arrived number rows")  # It has no rows if the renderer is down.
 
 
+def with_entry_hook(header):
+    layer = "layer.data" if "Text layer" in header[0] else '""'
+    return f'{header[0]} on_entry("{header[1]}", {layer});'
+
+
 def build_with_faults():
     for folder in ["cg", "src"]:
         shutil.copytree(f"{PROJECT}/{folder}", f"faulty/{folder}")
@@ -39,7 +44,7 @@ def build_with_faults():
     shutil.copy(f"{PROJECT}/test/faults.h", "faulty/cg")
     with open(f"{PROJECT}/src/renderer.c") as source, open("faulty/src/renderer.c", "w") as glue:
         code = source.read().replace('#include "cg.h"', '#include "cg.h"\n#include "faults.h"')
-        glue.write(re.sub(r"renderer_Renderer_(\w+)\([^{]*\{", r'\g<0> on_entry("\1");', code))
+        glue.write(re.sub(r"renderer_Renderer_(\w+)\([^{]*\{", with_entry_hook, code))
     subprocess.run(["stet", "build", "src/main.stet", "--dev", "-o", "keeper"], cwd="faulty", check=True)
     return os.path.abspath("faulty/keeper")
 
