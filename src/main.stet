@@ -4,6 +4,7 @@ import cli
 import io
 import reopen
 import system
+import tasks
 import ./frames { Rate }
 import ./live
 import ./renderer { Renderer }
@@ -26,6 +27,12 @@ fn main() -> u8 {
     return io.report(2, "keeper: {options.templates}: line {e.line}: {problem}")
   }
 
-  refused = live.run(renderer, options.rate) catch e { return io.report(2, "keeper: {e}") }
+  // Returning would wait for the renderer to close, which a frozen one can't. It saves nothing.
+  tasks.quit(run_to_end(renderer, options.rate))
+}
+
+// Returns the exit code.
+fn run_to_end(renderer: Renderer, rate: Rate) -> u8 {
+  refused = live.run(renderer, rate) catch e { return io.report(2, "keeper: {e}") }
   if refused > 0 { 1 } else { 0 }
 }
