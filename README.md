@@ -1,8 +1,8 @@
 # Character Generator Keeper
 Keeps a score bug on air for a whole match. It takes the operator's commands and the clocks' cues,
-and drives a renderer written in C (cg/), which runs in a process of its own. If that crashes, the
-keeper starts it again with the same templates, and puts every layer back at the frame that the
-clocks imply.
+and drives a renderer written in C (cg/), which runs in a process of its own. If that crashes or
+hangs, the keeper starts it again with the same templates, and puts every layer back at the frame
+that the clocks imply.
 
     stet build
     (cat examples/tip-off.txt; sleep 2) | tmp/main examples/basketball.cg
@@ -22,6 +22,17 @@ The rate is 23.976, 24, 25 (the default), 29.97, 30, 50, 59.94 or 60. The progra
 main.foreign that's built beside it. It exits with 1 if it refused any command, and with 2 if it
 couldn't start, read its input or write its output. If the renderer crashes while it first loads the
 templates, before the match begins, the keeper exits with 101.
+
+## If the renderer hangs
+A renderer that leaves a call unanswered for one second is reported as down, within half a second
+more. Commands and cues are taken as usual meanwhile.
+
+- If it's stuck inside the library, it's ended and started again. Every layer is back within three
+  seconds of the hang, plus any time that the templates take to load, which has no limit.
+- **If its process is frozen from outside, as by SIGSTOP, the keeper can't end it.** It stays down
+  until someone thaws or kills it, and then every layer comes back. One that's stuck while it loads
+  the templates has to be killed too, and before the match begins that isn't reported.
+- If the input ends during a hang in a match, the keeper exits within 15 seconds, with its usual code.
 
 ## Commands
 One to a line, on standard input. A line that begins with `#` is a comment.
@@ -44,6 +55,9 @@ A template file is UTF-8, and `#` begins a comment line. examples/basketball.cg 
 | `screen COLUMNS ROWS` | The picture's size in characters, each from 1 to 1000. This comes first |
 | `template NAME COLUMN ROW ALIGNMENT` | Begins a template, one row high, at that place, counted from 0. Its text goes `left`, `center` or `right` |
 | `step FRAMES "ART"` | Shows ART for that many frames. A template's steps loop. The first run of `_` is where the text goes |
+
+A text that's wider than its field grows to the right, until it meets another layer that's on air or
+the screen's edge. If it still has no room, it's cut and ends in `…`. NOTES.md has the exact rule.
 
 ## What's proved
 **The clocks**
@@ -76,14 +90,14 @@ A template file is UTF-8, and `#` begins a comment line. examples/basketball.cg 
 - Whenever the renderer is asked to draw, the calls that it has accepted leave it with just those
   layers on air, in that order, with those templates, texts and frames.
 - A layer never goes on air until the renderer has built it and accepted its text and its frame.
-- At the start, and after a call that's refused or crashes, no layer is sent or drawn until the
-  renderer has accepted a reset, which empties it. The next picture then has every layer put back.
-  It's reset only at the start, or after a frame that got no picture.
+- At the start, and after a call that's refused, times out or crashes, no layer is sent or drawn
+  until the renderer has accepted a reset, which empties it. The next picture then has every layer
+  put back. It's reset only at the start, or after a frame that got no picture.
 
-These proofs stop at the calls into C. They take it that each call does what cg/cg.h says, and that
-a renderer which has crashed refuses calls until it's reset. They say what's in a picture when
-there is one, but not that a working renderer always gives one, that the keeper goes on drawing, or
-that it ever gets the renderer back.
+These proofs stop at the calls into C. They take it that each call does what cg/cg.h says, that a
+renderer which has crashed refuses calls until it's reset, and that a call which has timed out does
+nothing after that reset. They say what's in a picture when there is one, but not that a working
+renderer always gives one, that the keeper goes on drawing, or that it ever gets the renderer back.
 
 ## What's checked as it runs
 - The system's clock never goes backward. If it did, the keeper would stop.
@@ -95,8 +109,13 @@ that it ever gets the renderer back.
   commands and crashes, beside a model that ticks three layers a frame at a time.
 - Noticing a crash, and coming back from it with the same templates. test/crashes.py kills the real
   renderer between calls, inside them and as it restarts, and checks the pictures that come back.
+- Noticing a hang, ending it, exiting during it, and all their time limits. In simulated time, each
+  kind of call takes a generated time. test/hangs.py freezes the real renderer, and builds a copy in
+  which each kind of call gets stuck, or is held up until after the layers are back.
 - That a picture goes out on each frame, and that a cue is read as it arrives, including during a
   restart and over a 45-minute half in simulated time. test/stalls.py pauses the terminal, and
   leaves standard error unread.
 - All of the C code, and so how much of a layer's text can be seen. Generated runs of calls compare
   it with a model of what the proofs assume, and check that a number with no room isn't cut in two.
+  Generated stacks of layers check that a long text covers no more of another layer, and compare the
+  room that it gets with a model's.
