@@ -1,42 +1,53 @@
 # Notes
 
 ## Open questions about the spec
-- **Who gets a free cell that two long texts both reach?** That takes overlapping templates that end
-  in the same cell. The higher layer gets it, as the rule on own cells has it, so rule 9 protects a
-  layer's own cells and not what it has grown into. Stopping the higher one instead would show the
-  tail of a text whose start is hidden.
-- **Should a hang in the very first load of the templates be reported?** It can't be told from a slow
-  load, which may take as long as it needs. So the keeper waits in silence, even if its input ends.
+None.
 
 ## Rules that must always hold
 1. A running clock shows the time of the whole frames since its start cue, at the output frame rate.
+   A follower counts only those that rule 12 gives it.
 2. A clock never counts backward: one counting down never shows more time than on the previous frame,
    and one counting up never shows less. This holds for each clock from when it's set.
-3. A stopped clock shows exactly its value at the stop cue.
+3. A stopped clock shows exactly its value at the stop cue, unless it's a follower that's hidden.
 4. After a crash or a hang, every layer that was on air is on air again, in the same stacking order,
    from the same template, and at the frame that the clocks imply.
 5. A layer's text is set before it goes on air.
 6. A mistyped command changes nothing on air, and doesn't stop the keeper.
 7. A command changes only the layer that it names, and only `on` and `off` change the stacking order.
+   But a leader's cues and clock also hold, release, hide and show its followers.
 8. Each picture has just the layers that are on air, as they are on its frame.
 9. However long a text is, it never covers any of another on-air layer that it wouldn't cover if it
    fitted.
 10. A hung renderer never leaves an old picture standing for more than a second and a half
     unreported.
 11. A late answer from a hung renderer never puts an old time, text or stacking order on air.
+12. A started follower gains exactly the frames that its leader runs until the leader's time is up,
+    whatever crashes, hangs or is dropped meanwhile.
+13. `follow`, `unfollow` and a leader's cues never make a clock's value jump or go backward. Only
+    `clock` and `reset` set a new one.
+14. While both clocks run with no new command, a follower never flickers between hidden and shown.
 
 ## Other rules
 - The renderer draws on a grid of characters, which the keeper prints. There's no video output.
 - A cue belongs to the output frame during which the keeper reads it, and carries no time of its own.
 - A clock's layer is at the number of frames that its clock has run. Any other layer is at the number
   of output frames since the operator put it on air.
-- The operator may put a new clock on a layer, as to reset a shot clock, but not while the old one
-  runs.
+- `clock` may put a new clock on a layer, but not while the old one runs. A held follower counts as
+  running until its own stop cue. Only `reset` replaces a running clock, and only a follower.
 - A countdown changes its last digit once a whole second or tenth has run, so it shows 0 only when
   time is up. It then still counts as running, until its stop cue.
 - Stopping a clock keeps the part of a second that had run. A clock runs whether or not it's on air.
 - 23.976, 29.97 and 59.94 are the exact NTSC rates, so a clock keeps real time at them too.
-- `text` replaces a layer's clock, and like `clock` it's refused while that clock runs.
+- `text` replaces a layer's clock, and like `clock` it's refused while that clock runs. It's also
+  refused on a leader or a follower. A clock is a leader only while it has a follower.
+- A countdown holds its followers from the first frame on which it shows zero. A held follower keeps
+  its part of a second, and its animation holds. A follower that runs out affects no other clock.
+- A tie, with its `hide`, outlasts a new `clock` on either layer. A second `follow` replaces both.
+- `hide` compares the frames that two countdowns need to reach zero, started or not, and not what
+  they show. So a follower with time left stays blank once its leader's time is up, and one at zero
+  is always shown.
+- `reset` without a time takes the time and the form of the layer's last accepted `clock`, even one
+  from before the tie. Any `reset` drops the part of a second, and starts the animation again.
 - A repeated `start`, `stop`, `on` or `off` changes nothing. To raise a layer, take it off and on.
 - A layer's name can be used only once. A new layer's text is empty.
 - A command with a control character inside it, even a tab or a right-to-left mark, is refused. Each
@@ -47,6 +58,8 @@
 - A text or a clock that's wider than its field pushes the rest of the art to the right. Both stop at
   the first cell beyond their own that's the own cell of another layer on air, above or below. Text
   also stops at a higher layer, and at the screen's edge.
+- If overlapping templates end in the same cell and both texts grow, the higher layer gets the free
+  cells. So rule 9 protects a layer's own cells, and not what it has grown into.
 - Pushed art with no room is dropped. Text with no room is cut and ends in `…`, and is whole again
   once there's room. A number is never cut in two, so one with no room shows as `…`.
 - A field that runs off the screen ends at the edge, and its text is aligned in what's left.
@@ -61,6 +74,8 @@
 - The limit of one second is for each call. A renderer that answers each sooner is left alone, as is
   one that's idle or waiting on the keeper's own slow output. So several slow calls in one frame can
   hold a picture for longer than a hang may.
+- A hang in the very first load of the templates isn't reported, since it can't be told from a slow
+  load. The keeper waits in silence, even if its input ends.
 - When standard input ends, the match ends: the keeper draws one more frame and exits. It waits up to
   10 seconds for a renderer that's down to come back for that frame, and exits within 15 in any hang.
 - The exit code doesn't say if the renderer was down. The keeper saves nothing, so a match doesn't
