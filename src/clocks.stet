@@ -74,6 +74,29 @@ pub fn MatchClock.reading(self, rate: Rate, now: Frames) -> Reading {
   Reading { ..@preset, ticks }
 }
 
+// How many frames a countdown runs in all before it shows zero. The longest don't fit in an Int.
+fn MatchClock.length(self, rate: Rate) -> i128 {
+  ticks_per_period = rate.seconds * @preset.ticks_per_second()
+  (i128(@preset.ticks) * rate.frames + ticks_per_period - 1) / ticks_per_period
+}
+
+// How many more frames a countdown has to run to show zero. It's none if the clock counts up.
+pub fn MatchClock.frames_left(self, rate: Rate, now: Frames) -> i128? {
+  require @cued_at <= now
+  claim (result is none) == (@direction is :up)
+  claim if result is some(left) {
+    left >= 0 and every more: Int {
+      if more >= 0 {
+        (more >= left)
+          == (whole_ticks(@frames_run(now) + more, rate, @preset.has_tenths) >= @preset.ticks)
+      }
+    }
+  }
+
+  if @direction is :up { return none }
+  max(@length(rate) - @frames_run(now), 0)
+}
+
 spec fn whole_ticks(frames: Int, rate: Rate, has_tenths: Bool) -> Int {
   tenths = frames * rate.seconds * 10 / rate.frames
   if has_tenths { tenths } else { tenths / 10 }

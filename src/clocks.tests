@@ -43,3 +43,23 @@ test "a repeated cue changes nothing" {
   clock.cue(is_running: false, 90)
   expect clock.shown([90]) == ["1"]
 }
+
+test "a countdown's frames left run out on the first frame that shows zero" (
+  rate: Rate,
+  ticks: u16,
+  has_tenths: Bool,
+) {
+  var clock = MatchClock(:down, Reading { ticks, has_minutes: false, has_tenths }, 0)
+  clock.cue(is_running: true, 0)
+  end = Int(clock.frames_left(rate, 0) else panic("it counts down"))
+  expect clock.reading(rate, end).ticks == 0
+  expect clock.frames_left(rate, end + each(0, 1)) == 0
+  if end > 0 {
+    expect clock.reading(rate, end - 1).ticks > 0 and clock.frames_left(rate, end - 1) == 1
+  }
+}
+
+test "the longest countdown has an exact number of frames left, and a clock that counts up has none" {
+  expect started(:down, "{1 << 56}", 0).frames_left(:fps_60, 1) == (60 << 56) - 1
+  expect started(:up, "24", 0).frames_left(:fps_25, 1) is none
+}
