@@ -44,8 +44,14 @@ One to a line, on standard input. A line that begins with `#` is a comment.
 | `clock LAYER up TIME`, `clock LAYER down TIME` | Gives it a new, stopped clock, which keeps the form that TIME has: `12:00`, `24`, `4.9` or `0:45.3` |
 | `start LAYER`, `stop LAYER` | Cues its clock |
 | `on LAYER`, `off LAYER` | Takes it on air, on top of the others, or off air |
+| `follow LAYER LEADER` | Makes its clock a *follower* of LEADER's, in place of any that it followed |
+| `unfollow LAYER` | Ends that tie. If its clock is started, it runs on from its present value |
 
 To reset a shot clock, send `stop shot`, `clock shot down 24` and `start shot`.
+
+A follower keeps its own `start` and `stop`, but only counts while its leader runs and has time left.
+So `stop game` holds the shot clock and every penalty clock. A clock can't be both a leader and a
+follower, and `text` is refused on either. A tie outlasts a new `clock`, as for the next period.
 
 ## Templates
 A template file is UTF-8, and `#` begins a comment line. examples/basketball.cg is a whole one.

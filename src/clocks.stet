@@ -1,5 +1,6 @@
 // A game clock or a shot clock. It's never ticked: its value is worked out from the frame's number,
-// so frames that are missed, as in a crash, cost it nothing.
+// so frames that are missed, as in a crash, cost it nothing. A follower's frames are numbered by
+// its tie, and not by the output, so `now` is always in the time that the clock keeps.
 
 import ./frames { Frames, Rate }
 import ./readings { Preset, Reading }
@@ -12,7 +13,8 @@ pub type MatchClock {
   pub readonly is_running: Bool,
   pub readonly cued_at: Frames,  // The frame at which it was last set, started or stopped.
   pub readonly run_before_cue: Frames,
-} where run_before_cue <= cued_at
+  pub readonly played_earlier: Frames = 0,  // The frames played by the clocks that it replaced.
+} where played_earlier + run_before_cue <= cued_at
 
 // A new clock waits for its start cue.
 pub fn MatchClock.new(direction: Direction, preset: Preset, now: Frames) -> MatchClock {
@@ -23,6 +25,13 @@ pub fn MatchClock.new(direction: Direction, preset: Preset, now: Frames) -> Matc
   }
 
   MatchClock { direction, preset, is_running: false, cued_at: now, run_before_cue: 0 }
+}
+
+// Carries on from an earlier clock's frames of play, so that its followers don't jump.
+pub fn MatchClock.take_over(edit self, earlier: MatchClock, rate: Rate) {
+  require earlier.cued_at <= @cued_at and @run_before_cue == 0
+
+  self = MatchClock { ..self, played_earlier: earlier.frames_played(rate, @cued_at) }
 }
 
 // Frames are kept across a stop, and not seconds, so stopping often loses no part of a second.
@@ -52,6 +61,13 @@ pub fn MatchClock.cue(edit self, is_running: Bool, now: Frames) {
   }
 
   self = MatchClock { ..self, is_running, cued_at: now, run_before_cue: @frames_run(now) }
+}
+
+// Moves the clock to another way of keeping time, in which the frame that was `own_now` is `now`.
+pub fn MatchClock.retime(edit self, own_now: Frames, now: Frames) {
+  require @cued_at <= own_now <= now
+
+  self = MatchClock { ..self, cued_at: now, run_before_cue: @frames_run(own_now) }
 }
 
 // The last digit changes once a whole tick has run, so a countdown shows 0 only when time is up.
@@ -95,6 +111,16 @@ pub fn MatchClock.frames_left(self, rate: Rate, now: Frames) -> i128? {
 
   if @direction is :up { return none }
   max(@length(rate) - @frames_run(now), 0)
+}
+
+// A frame of play is one that the clock, or one that it replaced, ran before its time was up.
+pub fn MatchClock.frames_played(self, rate: Rate, now: Frames) -> Frames {
+  require @cued_at <= now
+
+  @played_earlier + match @direction {
+    :up => @frames_run(now)
+    :down => Int(min(@length(rate), @frames_run(now)))
+  }
 }
 
 spec fn whole_ticks(frames: Int, rate: Rate, has_tenths: Bool) -> Int {

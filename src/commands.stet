@@ -13,13 +13,16 @@ pub type Action =
   | stop
   | take_on
   | take_off
+  | follow(leader: Text)
+  | unfollow
 
 pub table Mistake   | message: LogLine {
   not_utf8          | "the line isn't UTF-8"
   control_character | "the line has a control character"
-  unknown_command   | "expected layer, text, clock, start, stop, on or off, and a layer's name"
+  unknown_command   | "expected layer, text, clock, start, stop, on, off, follow or unfollow, and a layer's name"
   bad_layer         | "expected layer NAME TEMPLATE"
   bad_clock         | "expected clock LAYER up|down TIME, with a time like 12:00, 24 or 4.9"
+  bad_follow        | "expected follow LAYER LEADER"
   extra_words       | "expected nothing after the layer's name"
 }
 
@@ -72,11 +75,16 @@ fn parse_action(verb: Str, rest: Str) -> Action {
       direction = Direction.from_name(way) else fail Mistake.bad_clock
       :set_clock(direction, readings.parse(time) else fail Mistake.bad_clock)
     }
-    "start" | "stop" | "on" | "off" if not words.is_empty() => fail Mistake.extra_words
+    "follow" => {
+      [leader] = words else fail Mistake.bad_follow
+      :follow(leader)
+    }
+    "start" | "stop" | "on" | "off" | "unfollow" if not words.is_empty() => fail Mistake.extra_words
     "start" => :start
     "stop" => :stop
     "on" => :take_on
     "off" => :take_off
+    "unfollow" => :unfollow
     else => fail Mistake.unknown_command
   }
 }

@@ -7,6 +7,8 @@ test "each command is read" {
   expect parse("stop a") == Command { layer: "a", action: :stop }
   expect parse("on a") == Command { layer: "a", action: :take_on }
   expect parse("  off   a ") == Command { layer: "a", action: :take_off }
+  expect parse("follow a b") == Command { layer: "a", action: :follow("b") }
+  expect parse("unfollow a") == Command { layer: "a", action: :unfollow }
 }
 
 test "text is the rest of the line, and may be empty" {
@@ -24,5 +26,6 @@ test "a mistake is named" {
   expect parse(each("on", "text", "show a")) fails Mistake.unknown_command
   expect parse(each("layer a", "layer a b c")) fails Mistake.bad_layer
   expect parse(each("clock a 24", "clock a back 24", "clock a up 1:99")) fails Mistake.bad_clock
-  expect parse("stop game shot") fails Mistake.extra_words
+  expect parse(each("follow a", "follow a b hidden")) fails Mistake.bad_follow
+  expect parse(each("stop game shot", "unfollow shot game")) fails Mistake.extra_words
 }

@@ -542,7 +542,8 @@ test "a line that's refused is reported, and the rest are obeyed" with scenarios
     expect result.stdout.ends_with("\n      <Acme>\n")
     expect result.stderr
       == "keeper: line 3: there's no layer with that name\n"
-        + "keeper: line 5: expected layer, text, clock, start, stop, on or off, and a layer's name\n"
+        + "keeper: line 5: expected layer, text, clock, start, stop, on, off, follow or unfollow, "
+        + "and a layer's name\n"
   })
 }
 

@@ -4,6 +4,7 @@
 import ./clocks { MatchClock }
 import ./commands { Action, Command }
 import ./frames { Frames, Rate }
+import ./ties { Tie, Ties }
 
 // A layer as the renderer should have it on one frame.
 pub data LayerState { name: Text, template: Text, text: Text, frame: Frames }
@@ -21,6 +22,7 @@ pub type Show {
   pub readonly now: Frames = 0,
   layers: Map<Text, Layer> = Map(),
   on_air_since: Map<Text, Frames> = Map(),  // In stacking order, from the bottom.
+  ties: Ties = Ties(),
 }
   claim every name, since in @on_air_since { @layers.has(name) and since <= @now }
   claim every _, layer in @layers {
@@ -33,6 +35,11 @@ pub table Refusal  | message: LogLine {
   layer_exists     | "there's a layer with that name already"
   not_a_clock      | "that layer has no clock"
   clock_is_running | "that layer's clock is running, so stop it first"
+  clock_is_tied    | "that layer's clock is a leader or a follower, so end the tie first"
+  no_leading_clock | "the leader isn't a layer with a clock"
+  follows_itself   | "a clock can't follow itself"
+  leader_follows   | "the leader is a follower itself"
+  has_followers    | "that layer's clock has followers, so it can't follow another"
 }
 
 pub fn Show.new(rate: Rate, templates: [Text]) -> Show {
@@ -42,8 +49,21 @@ pub fn Show.new(rate: Rate, templates: [Text]) -> Show {
   Show { rate, templates: Set.of(templates) }
 }
 
-spec fn Show.clock_of(self, name: Text) -> MatchClock? {
+fn Show.clock_of(self, name: Str) -> MatchClock? {
   if @layers.get(name) is some(layer) and layer.content is :clock(clock) { clock } else { none }
+}
+
+// The present frame, in the time that this layer's clock keeps.
+fn Show.time_for(self, name: Str) -> Frames {
+  tie = @ties.by_follower.get(name) else return @now
+  leader = @clock_of(tie.leader) else panic("a leader keeps its clock")
+  tie.offset + leader.frames_played(@rate, @now)
+}
+
+spec fn Show.leader_of(self, name: Text) -> Text? { @ties.by_follower.get(name)?.leader }
+
+spec fn Show.has_followers(self, name: Text) -> Bool {
+  any _, tie in @ties.by_follower { tie.leader == name }
 }
 
 // The names of the layers that are on air, from the bottom up.
@@ -54,8 +74,17 @@ spec fn Show.allows(self, command: Command) -> Bool {
   clock = @clock_of(command.layer)
   match command.action {
     :build(template) => not is_built and @templates.has(template)
-    :set_text(_) | :set_clock(_, _) => is_built and clock?.is_running != true
-    :start | :stop => clock is not none
+    :set_text(_) => is_built
+      and clock?.is_running != true
+      and @leader_of(command.layer) is none
+      and not @has_followers(command.layer)
+    :set_clock(_, _) => is_built and clock?.is_running != true
+    :start | :stop | :unfollow => clock is not none
+    :follow(leader) => clock is not none
+      and @clock_of(leader) is not none
+      and leader != command.layer
+      and @leader_of(leader) is none
+      and not @has_followers(command.layer)
     :take_on | :take_off => is_built
   }
 }
@@ -70,6 +99,7 @@ spec fn is_carried_out(action: Action, earlier: Content, later: Content, now: Fr
       and after_cue.direction == before_cue.direction
       and after_cue.preset == before_cue.preset
       and after_cue.frames_run(now) == before_cue.frames_run(now)
+    :follow(_) | :unfollow => later is :clock(_)
     :build(_) | :take_on | :take_off => later == earlier
   }
 }
@@ -167,9 +197,17 @@ pub fn Show.apply(edit self, command: Command) {
       if not @templates.has(template) { fail Refusal.no_such_template }
       @layers[name] = Layer { template }
     }
-    :set_text(text) => @replace_content(name, :text(text))
-    :set_clock(direction, preset) =>
-      @replace_content(name, :clock(MatchClock(direction, preset, @now)))
+    :set_text(text) => {
+      if @ties.is_follower(name) or @ties.is_leader(name) { fail Refusal.clock_is_tied }
+      @replace_content(name, :text(text))
+    }
+    :set_clock(direction, preset) => {
+      var clock = MatchClock(direction, preset, @time_for(name))
+      if @clock_of(name) is some(earlier) { clock.take_over(earlier, @rate) }
+      @replace_content(name, :clock(clock))
+    }
+    :follow(leader) => @follow(name, leader)
+    :unfollow => @retie(name, none)
     :start => @cue(name, is_running: true)
     :stop => @cue(name, is_running: false)
     :take_on => {
@@ -192,9 +230,27 @@ fn Show.replace_content(edit self, name: Str, take content: Content) {
 }
 
 fn Show.cue(edit self, name: Str, is_running: Bool) {
+  now = @time_for(name)
   edit layer = @layers.get(name) else fail Refusal.no_such_layer
   :clock(clock) = edit layer.content else fail Refusal.not_a_clock
-  clock.cue(is_running, @now)
+  clock.cue(is_running, now)
+}
+
+fn Show.follow(edit self, name: Str, leader: Str) {
+  leading = @clock_of(leader) else fail Refusal.no_leading_clock
+  if leader == name { fail Refusal.follows_itself }
+  if @ties.is_follower(leader) { fail Refusal.leader_follows }
+  if @ties.is_leader(name) { fail Refusal.has_followers }
+  @retie(name, Tie { leader, offset: @now - leading.frames_played(@rate, @now) })
+}
+
+// A new tie has to begin at the output's present frame, as the time of a clock with no tie does.
+fn Show.retie(edit self, name: Str, take tie: Tie?) {
+  own_now = @time_for(name)
+  edit layer = @layers.get(name) else fail Refusal.no_such_layer
+  :clock(clock) = edit layer.content else fail Refusal.not_a_clock
+  clock.retime(own_now, @now)
+  @ties.set(name, tie)
 }
 
 // Returns the layers that are on air now, from the bottom of the stack to the top.
@@ -219,7 +275,10 @@ pub fn Show.on_air(self) -> List<LayerState> {
     layer = @layers.get(name) else panic("only a layer that was built goes on air")
     (text, frame) = match layer.content {
       :text(fixed) => (copy fixed, @now - since)
-      :clock(clock) => (clock.reading(@rate, @now).text(), clock.frames_run(@now))
+      :clock(clock) => {
+        now = @time_for(name)
+        (clock.reading(@rate, now).text(), clock.frames_run(now))
+      }
     }
 
     LayerState { name, template: layer.template, text, frame }

@@ -70,6 +70,74 @@ test "a command that makes no sense is refused" {
   ) fails Refusal.no_such_layer
 }
 
+// The game clock is a, and the shot clock b follows it. Both start on frame 0.
+fn tied(game: Str) -> Show {
+  var show = three_layers()
+  show.run(0, "clock a {game}; clock b down 24; on a; on b; follow b a; start a; start b")
+  show
+}
+
+test "a leader's stop holds its follower, which keeps its part of a second" {
+  var show = tied("down 12:00")
+  show.run(10, "stop a")
+  expect show.at(99) == "a=12:00@10 b=24@10"
+  expect show.run(99, "clock b down 14") fails Refusal.clock_is_running
+  show.run(100, "start a")
+  expect show.at(114) == "a=12:00@24 b=24@24"
+  expect show.at(115) == "a=11:59@25 b=23@25"
+}
+
+test "a leader's start releases only the followers that are started" {
+  var show = tied("up 0")
+  show.run(25, "stop a; clock c up 0; on c; follow c a; start c; stop b")
+  show.run(100, "start a")
+  expect show.at(150) == "a=3@75 b=23@25 c=2@50"
+}
+
+test "a leader holds its follower from the first frame that shows zero" {
+  var show = tied("down 0:02")
+  expect show.at(49) == "a=0:01@49 b=23@49"
+  expect show.at(50) == "a=0:00@50 b=22@50"
+  expect show.at(9000) == "a=0:00@9000 b=22@50"
+}
+
+test "a follower that runs out affects no other clock" {
+  var show = tied("down 12:00")
+  show.run(0, "clock c down 2:00; on c; follow c a; start c")
+  expect show.at(750) == "a=11:30@750 b=0@750 c=1:30@750"
+}
+
+test "a tie outlasts a new clock on either layer" {
+  var show = tied("down 0:02")
+  show.run(500, "stop a; clock a down 12:00")
+  show.run(600, "start a")
+  expect show.at(625) == "a=11:59@25 b=21@75"
+  show.run(625, "stop a; stop b; clock b up 0; start b")
+  show.run(700, "start a")
+  expect show.at(725) == "a=11:58@50 b=1@25"
+}
+
+test "a follower goes on from its present value when its tie is ended or replaced" {
+  var show = tied("down 0:02")
+  show.run(0, "clock c up 0; start c")
+  show.run(100, each("unfollow b", "unfollow b; unfollow b", "follow b c"))
+  show.run(100, "unfollow a")
+  expect show.at(125) == "a=0:00@125 b=21@75"
+  show.run(125, "stop a; text a END")
+}
+
+test "a tie that makes no sense is refused, and so is text on a tied clock" {
+  var show = tied("down 12:00")
+  show.run(0, "stop a; stop b; layer d t; clock d up 0")
+  expect show.run(0, each("follow c a", "unfollow c")) fails Refusal.not_a_clock
+  expect show.run(0, each("follow e a", "unfollow e")) fails Refusal.no_such_layer
+  expect show.run(0, each("follow b c", "follow b e")) fails Refusal.no_leading_clock
+  expect show.run(0, "follow d d") fails Refusal.follows_itself
+  expect show.run(0, each("follow a b", "follow d b")) fails Refusal.leader_follows
+  expect show.run(0, "follow a d") fails Refusal.has_followers
+  expect show.run(0, each("text a END", "text b --")) fails Refusal.clock_is_tied
+}
+
 type Step = start | stop | take_on | take_off | wait(u8)
 
 // The model ticks: each frame that it runs adds a frame's time, and whole seconds are carried.
