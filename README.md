@@ -46,8 +46,7 @@ One to a line, on standard input. A line that begins with `#` is a comment.
 | `on LAYER`, `off LAYER` | Takes it on air, on top of the others, or off air |
 | `follow LAYER LEADER` | Makes its clock a *follower* of LEADER's, in place of any that it followed |
 | `unfollow LAYER` | Ends that tie. If its clock is started, it runs on from its present value |
-
-To reset a shot clock, send `stop shot`, `clock shot down 24` and `start shot`.
+| `reset LAYER`, `reset LAYER TIME` | Gives a follower a new clock, which counts the same way and is started if the old one was. It begins at TIME, or else at the time of the layer's last `clock` |
 
 A follower keeps its own `start` and `stop`, but only counts while its leader runs and has time left.
 So `stop game` holds the shot clock and every penalty clock. A clock can't be both a leader and a

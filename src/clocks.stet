@@ -10,6 +10,7 @@ pub type Direction = up | down
 pub type MatchClock {
   pub readonly direction: Direction,
   pub readonly preset: Preset,
+  pub readonly full_time: Preset,  // The preset that it had before any reset.
   pub readonly is_running: Bool,
   pub readonly cued_at: Frames,  // The frame at which it was last set, started or stopped.
   pub readonly run_before_cue: Frames,
@@ -24,7 +25,14 @@ pub fn MatchClock.new(direction: Direction, preset: Preset, now: Frames) -> Matc
     if now <= later { result.frames_run(later) == 0 }
   }
 
-  MatchClock { direction, preset, is_running: false, cued_at: now, run_before_cue: 0 }
+  MatchClock {
+    direction,
+    preset,
+    full_time: preset,
+    is_running: false,
+    cued_at: now,
+    run_before_cue: 0,
+  }
 }
 
 // Carries on from an earlier clock's frames of play, so that its followers don't jump.
@@ -61,6 +69,13 @@ pub fn MatchClock.cue(edit self, is_running: Bool, now: Frames) {
   }
 
   self = MatchClock { ..self, is_running, cued_at: now, run_before_cue: @frames_run(now) }
+}
+
+// Begins again from this time, or else from its full time, and stays started or stopped.
+pub fn MatchClock.reset(edit self, time: Preset?, now: Frames) {
+  require @cued_at <= now
+
+  self = MatchClock { ..self, preset: time else @full_time, cued_at: now, run_before_cue: 0 }
 }
 
 // Moves the clock to another way of keeping time, in which the frame that was `own_now` is `now`.

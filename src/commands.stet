@@ -15,14 +15,16 @@ pub type Action =
   | take_off
   | follow(leader: Text)
   | unfollow
+  | reset(Preset?)
 
 pub table Mistake   | message: LogLine {
   not_utf8          | "the line isn't UTF-8"
   control_character | "the line has a control character"
-  unknown_command   | "expected layer, text, clock, start, stop, on, off, follow or unfollow, and a layer's name"
+  unknown_command   | "expected layer, text, clock, start, stop, on, off, follow, unfollow or reset, and a layer's name"
   bad_layer         | "expected layer NAME TEMPLATE"
   bad_clock         | "expected clock LAYER up|down TIME, with a time like 12:00, 24 or 4.9"
   bad_follow        | "expected follow LAYER LEADER"
+  bad_reset         | "expected reset LAYER or reset LAYER TIME, with a time like 2:00, 14 or 4.9"
   extra_words       | "expected nothing after the layer's name"
 }
 
@@ -78,6 +80,11 @@ fn parse_action(verb: Str, rest: Str) -> Action {
     "follow" => {
       [leader] = words else fail Mistake.bad_follow
       :follow(leader)
+    }
+    "reset" => match words {
+      [] => :reset(none)
+      [time] => :reset(readings.parse(time) else fail Mistake.bad_reset)
+      else => fail Mistake.bad_reset
     }
     "start" | "stop" | "on" | "off" | "unfollow" if not words.is_empty() => fail Mistake.extra_words
     "start" => :start

@@ -9,6 +9,8 @@ test "each command is read" {
   expect parse("  off   a ") == Command { layer: "a", action: :take_off }
   expect parse("follow a b") == Command { layer: "a", action: :follow("b") }
   expect parse("unfollow a") == Command { layer: "a", action: :unfollow }
+  expect parse("reset a") == Command { layer: "a", action: :reset(none) }
+  expect parse("reset a 24") == Command { layer: "a", action: :reset(shot_clock) }
 }
 
 test "text is the rest of the line, and may be empty" {
@@ -27,5 +29,6 @@ test "a mistake is named" {
   expect parse(each("layer a", "layer a b c")) fails Mistake.bad_layer
   expect parse(each("clock a 24", "clock a back 24", "clock a up 1:99")) fails Mistake.bad_clock
   expect parse(each("follow a", "follow a b hidden")) fails Mistake.bad_follow
+  expect parse(each("reset a 1:5", "reset a 14 now", "reset a down 14")) fails Mistake.bad_reset
   expect parse(each("stop game shot", "unfollow shot game")) fails Mistake.extra_words
 }

@@ -4,6 +4,7 @@
 import ./clocks { MatchClock }
 import ./commands { Action, Command }
 import ./frames { Frames, Rate }
+import ./readings { Preset }
 import ./ties { Tie, Ties }
 
 // A layer as the renderer should have it on one frame.
@@ -40,6 +41,7 @@ pub table Refusal  | message: LogLine {
   follows_itself   | "a clock can't follow itself"
   leader_follows   | "the leader is a follower itself"
   has_followers    | "that layer's clock has followers, so it can't follow another"
+  not_a_follower   | "only a clock that follows another can be reset"
 }
 
 pub fn Show.new(rate: Rate, templates: [Text]) -> Show {
@@ -85,6 +87,7 @@ spec fn Show.allows(self, command: Command) -> Bool {
       and leader != command.layer
       and @leader_of(leader) is none
       and not @has_followers(command.layer)
+    :reset(_) => @leader_of(command.layer) is not none
     :take_on | :take_off => is_built
   }
 }
@@ -99,7 +102,7 @@ spec fn is_carried_out(action: Action, earlier: Content, later: Content, now: Fr
       and after_cue.direction == before_cue.direction
       and after_cue.preset == before_cue.preset
       and after_cue.frames_run(now) == before_cue.frames_run(now)
-    :follow(_) | :unfollow => later is :clock(_)
+    :follow(_) | :unfollow | :reset(_) => later is :clock(_)
     :build(_) | :take_on | :take_off => later == earlier
   }
 }
@@ -208,6 +211,7 @@ pub fn Show.apply(edit self, command: Command) {
     }
     :follow(leader) => @follow(name, leader)
     :unfollow => @retie(name, none)
+    :reset(time) => @reset(name, time)
     :start => @cue(name, is_running: true)
     :stop => @cue(name, is_running: false)
     :take_on => {
@@ -234,6 +238,14 @@ fn Show.cue(edit self, name: Str, is_running: Bool) {
   edit layer = @layers.get(name) else fail Refusal.no_such_layer
   :clock(clock) = edit layer.content else fail Refusal.not_a_clock
   clock.cue(is_running, now)
+}
+
+fn Show.reset(edit self, name: Str, time: Preset?) {
+  now = @time_for(name)
+  edit layer = @layers.get(name) else fail Refusal.no_such_layer
+  :clock(clock) = edit layer.content else fail Refusal.not_a_clock
+  if not @ties.is_follower(name) { fail Refusal.not_a_follower }
+  clock.reset(time, now)
 }
 
 fn Show.follow(edit self, name: Str, leader: Str) {

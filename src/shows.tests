@@ -138,6 +138,41 @@ test "a tie that makes no sense is refused, and so is text on a tied clock" {
   expect show.run(0, each("text a END", "text b --")) fails Refusal.clock_is_tied
 }
 
+test "a reset begins at exactly its time, and the follower stays started and tied" {
+  var show = tied("down 12:00")
+  show.run(110, "reset b 14")
+  expect show.at(134) == "a=11:55@134 b=14@24"
+  show.run(135, "stop a")
+  expect show.at(200) == "a=11:55@135 b=13@25"
+  show.run(200, "reset b 0:04.9")
+  show.run(300, "start a")
+  expect show.at(305) == "a=11:55@140 b=0:04.7@5"
+}
+
+test "a reset keeps a follower stopped, and counting the same way" {
+  var show = tied("up 0")
+  show.run(10, "stop b; clock b up 5; reset b 7")
+  show.run(100, "start b")
+  expect show.at(125) == "a=5@125 b=8@25"
+}
+
+test "a reset with no time goes back to the last clock command that was accepted" {
+  var show = tied("up 0")
+  expect show.run(10, "reset b 1.4; clock b down 30") fails Refusal.clock_is_running
+  show.run(20, "unfollow b; follow b a; reset b")
+  expect show.at(20) == "a=0@20 b=24@0"
+  show.run(20, "stop b; clock b down 0:30; reset b 14; reset b")
+  expect show.at(20) == "a=0@20 b=0:30@0"
+}
+
+test "only a follower can be reset" {
+  var show = tied("down 12:00")
+  expect show.run(0, each("reset a", "reset a 5:00")) fails Refusal.not_a_follower
+  expect show.run(0, "reset c") fails Refusal.not_a_clock
+  expect show.run(0, "reset d") fails Refusal.no_such_layer
+  expect show.run(0, "unfollow b; reset b") fails Refusal.not_a_follower
+}
+
 type Step = start | stop | take_on | take_off | wait(u8)
 
 // The model ticks: each frame that it runs adds a frame's time, and whole seconds are carried.
