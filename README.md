@@ -45,7 +45,8 @@ One to a line, on standard input. A line that begins with `#` is a comment.
 | `start LAYER`, `stop LAYER` | Cues its clock |
 | `on LAYER`, `off LAYER` | Takes it on air, on top of the others, or off air |
 | `follow LAYER LEADER` | Makes its clock a *follower* of LEADER's, in place of any that it followed |
-| `unfollow LAYER` | Ends that tie. If its clock is started, it runs on from its present value |
+| `follow LAYER LEADER hide` | Does the same, and blanks its text while both count down and it needs more frames than LEADER to reach zero |
+| `unfollow LAYER` | Ends that tie, and any hiding. If its clock is started, it runs on from its present value |
 | `reset LAYER`, `reset LAYER TIME` | Gives a follower a new clock, which counts the same way and is started if the old one was. It begins at TIME, or else at the time of the layer's last `clock` |
 
 A follower keeps its own `start` and `stop`, but only counts while its leader runs and has time left.

@@ -1,4 +1,5 @@
-# Builds the bug, puts it on air and starts both clocks.
+# Builds the bug, puts it on air and starts both clocks. The shot clock follows the game clock, so a
+# whistle is just `stop game`, and a new possession `reset shot`.
 layer home home
 layer away away
 layer game game_clock
@@ -9,6 +10,7 @@ text away OTTERS  0
 text sponsor Brought to you by Café Núñez
 clock game down 12:00
 clock shot down 24
+follow shot game hide
 on sponsor
 on home
 on away

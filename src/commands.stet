@@ -13,7 +13,7 @@ pub type Action =
   | stop
   | take_on
   | take_off
-  | follow(leader: Text)
+  | follow(leader: Text, hides: Bool)
   | unfollow
   | reset(Preset?)
 
@@ -23,7 +23,7 @@ pub table Mistake   | message: LogLine {
   unknown_command   | "expected layer, text, clock, start, stop, on, off, follow, unfollow or reset, and a layer's name"
   bad_layer         | "expected layer NAME TEMPLATE"
   bad_clock         | "expected clock LAYER up|down TIME, with a time like 12:00, 24 or 4.9"
-  bad_follow        | "expected follow LAYER LEADER"
+  bad_follow        | "expected follow LAYER LEADER or follow LAYER LEADER hide"
   bad_reset         | "expected reset LAYER or reset LAYER TIME, with a time like 2:00, 14 or 4.9"
   extra_words       | "expected nothing after the layer's name"
 }
@@ -77,9 +77,10 @@ fn parse_action(verb: Str, rest: Str) -> Action {
       direction = Direction.from_name(way) else fail Mistake.bad_clock
       :set_clock(direction, readings.parse(time) else fail Mistake.bad_clock)
     }
-    "follow" => {
-      [leader] = words else fail Mistake.bad_follow
-      :follow(leader)
+    "follow" => match words {
+      [leader] => :follow(leader, hides: false)
+      [leader, "hide"] => :follow(leader, hides: true)
+      else => fail Mistake.bad_follow
     }
     "reset" => match words {
       [] => :reset(none)

@@ -7,7 +7,9 @@ test "each command is read" {
   expect parse("stop a") == Command { layer: "a", action: :stop }
   expect parse("on a") == Command { layer: "a", action: :take_on }
   expect parse("  off   a ") == Command { layer: "a", action: :take_off }
-  expect parse("follow a b") == Command { layer: "a", action: :follow("b") }
+  expect parse("follow a b") == Command { layer: "a", action: :follow("b", hides: false) }
+  expect parse("follow a b hide") == Command { layer: "a", action: :follow("b", hides: true) }
+  expect parse("follow a hide") == Command { layer: "a", action: :follow("hide", hides: false) }
   expect parse("unfollow a") == Command { layer: "a", action: :unfollow }
   expect parse("reset a") == Command { layer: "a", action: :reset(none) }
   expect parse("reset a 24") == Command { layer: "a", action: :reset(shot_clock) }
@@ -28,7 +30,7 @@ test "a mistake is named" {
   expect parse(each("on", "text", "show a")) fails Mistake.unknown_command
   expect parse(each("layer a", "layer a b c")) fails Mistake.bad_layer
   expect parse(each("clock a 24", "clock a back 24", "clock a up 1:99")) fails Mistake.bad_clock
-  expect parse(each("follow a", "follow a b hidden")) fails Mistake.bad_follow
+  expect parse(each("follow a", "follow a b hidden", "follow a b hide c")) fails Mistake.bad_follow
   expect parse(each("reset a 1:5", "reset a 14 now", "reset a down 14")) fails Mistake.bad_reset
   expect parse(each("stop game shot", "unfollow shot game")) fails Mistake.extra_words
 }

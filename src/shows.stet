@@ -58,8 +58,21 @@ fn Show.clock_of(self, name: Str) -> MatchClock? {
 // The present frame, in the time that this layer's clock keeps.
 fn Show.time_for(self, name: Str) -> Frames {
   tie = @ties.by_follower.get(name) else return @now
-  leader = @clock_of(tie.leader) else panic("a leader keeps its clock")
-  tie.offset + leader.frames_played(@rate, @now)
+  tie.offset + @leading_clock(tie).frames_played(@rate, @now)
+}
+
+fn Show.leading_clock(self, tie: Tie) -> MatchClock {
+  @clock_of(tie.leader) else panic("a leader keeps its clock")
+}
+
+// A follower with `hide` is blank while it can't run out before its leader does. This compares
+// frames, since two readings that change on different frames would make it flicker.
+fn Show.is_hidden(self, name: Str, clock: MatchClock) -> Bool {
+  @ties.by_follower.get(name) is some(tie)
+    and tie.hides
+    and clock.frames_left(@rate, @time_for(name)) is some(own)
+    and @leading_clock(tie).frames_left(@rate, @now) is some(leaders)
+    and own > leaders
 }
 
 spec fn Show.leader_of(self, name: Text) -> Text? { @ties.by_follower.get(name)?.leader }
@@ -82,7 +95,7 @@ spec fn Show.allows(self, command: Command) -> Bool {
       and not @has_followers(command.layer)
     :set_clock(_, _) => is_built and clock?.is_running != true
     :start | :stop | :unfollow => clock is not none
-    :follow(leader) => clock is not none
+    :follow(leader, _) => clock is not none
       and @clock_of(leader) is not none
       and leader != command.layer
       and @leader_of(leader) is none
@@ -102,7 +115,7 @@ spec fn is_carried_out(action: Action, earlier: Content, later: Content, now: Fr
       and after_cue.direction == before_cue.direction
       and after_cue.preset == before_cue.preset
       and after_cue.frames_run(now) == before_cue.frames_run(now)
-    :follow(_) | :unfollow | :reset(_) => later is :clock(_)
+    :follow(_, _) | :unfollow | :reset(_) => later is :clock(_)
     :build(_) | :take_on | :take_off => later == earlier
   }
 }
@@ -209,7 +222,7 @@ pub fn Show.apply(edit self, command: Command) {
       if @clock_of(name) is some(earlier) { clock.take_over(earlier, @rate) }
       @replace_content(name, :clock(clock))
     }
-    :follow(leader) => @follow(name, leader)
+    :follow(leader, hides) => @follow(name, leader, hides)
     :unfollow => @retie(name, none)
     :reset(time) => @reset(name, time)
     :start => @cue(name, is_running: true)
@@ -248,12 +261,12 @@ fn Show.reset(edit self, name: Str, time: Preset?) {
   clock.reset(time, now)
 }
 
-fn Show.follow(edit self, name: Str, leader: Str) {
+fn Show.follow(edit self, name: Str, leader: Str, hides: Bool) {
   leading = @clock_of(leader) else fail Refusal.no_leading_clock
   if leader == name { fail Refusal.follows_itself }
   if @ties.is_follower(leader) { fail Refusal.leader_follows }
   if @ties.is_leader(name) { fail Refusal.has_followers }
-  @retie(name, Tie { leader, offset: @now - leading.frames_played(@rate, @now) })
+  @retie(name, Tie { leader, offset: @now - leading.frames_played(@rate, @now), hides })
 }
 
 // A new tie has to begin at the output's present frame, as the time of a clock with no tie does.
@@ -289,7 +302,8 @@ pub fn Show.on_air(self) -> List<LayerState> {
       :text(fixed) => (copy fixed, @now - since)
       :clock(clock) => {
         now = @time_for(name)
-        (clock.reading(@rate, now).text(), clock.frames_run(now))
+        shown = if @is_hidden(name, clock) { "" } else { clock.reading(@rate, now).text() }
+        (shown, clock.frames_run(now))
       }
     }
 

@@ -173,6 +173,47 @@ test "only a follower can be reset" {
   expect show.run(0, "unfollow b; reset b") fails Refusal.not_a_follower
 }
 
+test "hide blanks a follower that needs even one more frame than its leader" {
+  var show = tied("down 0:30")
+  show.run(150, "follow b a hide; reset b")
+  expect show.at(150) == "a=0:24@150 b=24@0"
+  show.run(151, "reset b")
+  expect show.at(151) == "a=0:24@151 b=@0"
+  expect show.at(9000) == "a=0:00@9000 b=@599"
+  show.run(9000, each("unfollow b", "follow b a", "stop a; clock a down 12:00"))
+  expect show.at(9000).ends_with(" b=1@599")
+}
+
+test "a stopped follower is hidden once its leader has less time" {
+  var show = tied("down 0:30")
+  show.run(0, "follow b a hide; stop b")
+  expect show.at(150) == "a=0:24@150 b=24@0"
+  expect show.at(151) == "a=0:24@151 b=@0"
+}
+
+test "a follower isn't hidden if it's at zero, or if either clock counts up" {
+  var show = tied("down 0:02")
+  show.run(100, "follow b a hide; stop a; stop b")
+  (commands, text) = each(("reset b 0", "0"), ("clock b up 9", "9"), ("clock a up 0", "22"))
+  show.run(100, commands)
+  expect show.on_air()[1].text == text
+}
+
+test "a running follower never flickers, whatever the rate and the clocks' forms" (
+  rate: Rate,
+  game_tenths: u8,
+  late_by: u8,
+) {
+  var show = Show(rate, ["t"])
+  show.run(0, "layer a t; layer b t; clock a down {game_tenths / 10}.{game_tenths % 10}; start a")
+  show.run(late_by, "clock b down {game_tenths / 10}; follow b a hide; start b; on b")
+  is_hidden = show.on_air()[0].text.is_empty()
+  for frame in Int(late_by)..1600 {
+    show.advance(frame)
+    expect show.on_air()[0].text.is_empty() == is_hidden
+  }
+}
+
 type Step = start | stop | take_on | take_off | wait(u8)
 
 // The model ticks: each frame that it runs adds a frame's time, and whole seconds are carried.

@@ -4,7 +4,7 @@ import ./frames { Frames }
 
 // A follower keeps time by its leader's frames of play, plus `offset`, and not by the output's
 // frames. So a leader's cue holds or releases all its followers without touching them.
-pub data Tie { leader: Text, offset: Frames }
+pub data Tie { leader: Text, offset: Frames, hides: Bool = false }
 
 pub type Ties {
   pub readonly by_follower: Map<Text, Tie> = Map(),
