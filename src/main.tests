@@ -93,10 +93,23 @@ const basketball = """
     step 1 "[ ___________ ]"
   """
 
+const three_clocks = """
+  screen 30 1
+  template game 0 0 right
+    step 1 "[______]"
+  template shot 8 0 right
+    step 1 "[____]"
+  template pen 14 0 right
+    step 1 "[_____]"
+  template home 21 0 left
+    step 1 "[_______]"
+  """
+
 fn with_keeper(scene: fn()) {
   files: [(Str, [u8])] = [
     ("bug", templates),
     ("basketball", basketball),
+    ("three_clocks", three_clocks),
     ("wrong", "screen 9 1\nlayer"),
   ]
   scenarios.run(main, autostart: false, files: files, scene)
@@ -178,6 +191,37 @@ test "a slow restart loses no cue, and its first picture is up to date"
     keeper.type_text("stop game\n")
     _ = tasks.sleep(10s)
     expect finish(keeper)[2..] == ["11: the renderer is down", "137 22"]
+  })
+}
+
+const shot_clock = "layer shot clock\nclock shot down 24\non shot\nfollow shot game\nstart shot\n"
+
+test "a follower stops when its leader's time is up, even while the renderer is down"
+    with scenarios, Graphics = FakeGraphics {} {
+  with_keeper(() => {
+    keeper = start_match("", "down 0:02")
+    keeper.type_text(shot_clock)
+    _ = tasks.sleep(1.56s)
+    Graphics.has_crashed = true  // Frame 39.
+    Graphics.restart_ms = 2370
+    _ = tasks.sleep(10s)
+    expect finish(keeper)[1..]
+      == ["1 0:02 24", "25 0:01 23", "40: the renderer is down", "100 0:00 22"]
+    expect Graphics.frames["shot"] == 50
+  })
+}
+
+test "a follower holds with its leader, and they change on the same frame"
+    with scenarios, Graphics = FakeGraphics {} {
+  with_keeper(() => {
+    keeper = start_match("", "down 12:00")
+    keeper.type_text(shot_clock)
+    _ = tasks.sleep(400ms)
+    keeper.type_text("stop game\n")  // Frame 10.
+    _ = tasks.sleep(3.6s)
+    keeper.type_text("start game\n")  // Frame 100.
+    _ = tasks.sleep(1s)
+    expect finish(keeper) == ["0", "1 12:00 24", "115 11:59 23"]
   })
 }
 
@@ -531,6 +575,70 @@ test "a layer on top of another hides no more of it when its text is long" with 
       ("TIMEOUT TIMBERWOLVES", "▌ ›      Brought[ TIMEOUT TIMB… Núñez       ‹ ▐"),
     ] {
       expect basketball_picture("{setup}; text alert {alert}; on sponsor; on alert") == "\n{row}"
+    }
+  })
+}
+
+test "ties, resets and hiding give these pictures, and refuse these lines" with scenarios {
+  setup = "layer game game; layer shot shot; layer pen pen; layer home home; text home HAWKS 0; "
+    + "clock game down 12:00; clock shot down 24; clock pen down 2:00; "
+    + "on game; on shot; on pen; on home"
+  cases: List<(Text, Text, List<Int>)> = [
+    (
+      "follow shot game; start shot; start game; reset shot 14",
+      "[ 12:00][  14][ 2:00][HAWKS 0]",
+      [],
+    ),
+    (
+      "follow shot game hide; follow pen game; start shot; reset shot 14; reset shot; "
+        + "reset pen 4.9",
+      "[ 12:00][  24][  4.9][HAWKS 0]",
+      [],
+    ),
+    (
+      "follow shot game hide; follow pen game; clock game down 23.9",
+      "[  23.9][    ][ 2:00][HAWKS 0]",
+      [],
+    ),
+    (
+      "follow shot game hide; follow pen game hide; clock game down 0:14; " + "reset shot 14.0",
+      "[  0:14][14.0][     ][HAWKS 0]",
+      [],
+    ),
+    (
+      "clock game down 0:10; follow shot game hide; follow pen game hide; unfollow shot; "
+        + "unfollow shot; follow pen game; text shot --",
+      "[  0:10][  --][ 2:00][HAWKS 0]",
+      [],
+    ),
+    (
+      "follow shot game hide; clock game up 0:00; follow pen game; start pen; "
+        + "reset pen 5:00; clock pen down 1:00; reset pen",
+      "[  0:00][  24][ 2:00][HAWKS 0]",
+      [18],
+    ),
+    (
+      "follow shot game; reset game 5:00; text game END; text shot --; reset shot 1:5; "
+        + "reset shot 14 now; reset pen 1:00",
+      "[ 12:00][  24][ 2:00][HAWKS 0]",
+      [14, 15, 16, 17, 18, 19],
+    ),
+    (
+      "follow shot game; follow game shot; follow pen shot hide; follow game pen hide; "
+        + "follow pen pen; follow pen home; follow pen game hidden; reset pen 1:00; "
+        + "unfollow home",
+      "[ 12:00][  24][ 2:00][HAWKS 0]",
+      [14, 15, 16, 17, 18, 19, 20, 21],
+    ),
+  ]
+  with_keeper(() => {
+    for (commands, row, refused) in cases {
+      result = run_command("three_clocks", input: "{setup}; {commands}".replace("; ", "\n"))
+      expect result.exit_code == if refused.is_empty() { 0 } else { 1 }
+      expect result.stdout.ends_with("\n{row}\n")
+      reports = result.stderr.lines()
+      expect reports.size == refused.size
+      for at, line in refused { expect reports[at].starts_with("keeper: line {line}: ") }
     }
   })
 }
