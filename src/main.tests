@@ -370,7 +370,20 @@ test "a stop cue and a crash that race with a frame's start turn no clock back"
 }
 
 type Name = game | shot | score
-type Order = start | stop | on | off | count_up(u8) | count_down(u8) | text(u8) | mistype
+
+type Order =
+  | start
+  | stop
+  | on
+  | off
+  | count_up(u8)
+  | count_down(u8)
+  | text(u8)
+  | follow(Name, hides: Bool)
+  | unfollow
+  | reset(u8?)
+  | mistype
+
 type Step = send(Name, Order) | wait(u8) | crash
 type Steps = List<Step> where it.size <= 40
 
@@ -381,6 +394,15 @@ data ModelLayer {
   is_running: Bool = false,
   run: Int = 0,
   aired: Int = 0,
+  set_to: Int = 0,
+  leader: Name? = none,
+  hides: Bool = false,
+}
+
+fn ModelLayer.is_time_up(self) -> Bool { @change < 0 and @value == 0 }
+
+fn ModelLayer.frames_to_zero(self) -> Int {
+  if @value == 0 { 0 } else { @value * 25 - @run % 25 }
 }
 
 data Model { layers: List<ModelLayer>, stack: List<Name>, refused: Int = 0 }
@@ -394,25 +416,36 @@ fn line_for(name: Name, order: Order) -> Text {
     :count_up(value) => "clock {name.name} up {value}\n"
     :count_down(value) => "clock {name.name} down {value}\n"
     :text(value) => "text {name.name} {value}\n"
+    :follow(leader, false) => "follow {name.name} {leader.name}\n"
+    :follow(leader, true) => "follow {name.name} {leader.name} hide\n"
+    :unfollow => "unfollow {name.name}\n"
+    :reset(none) => "reset {name.name}\n"
+    :reset(some(value)) => "reset {name.name} {value}\n"
     :mistype => "off {name.name} now\n"
   }
 }
 
 fn Model.obey(edit self, name: Name, order: Order) {
+  leads = @layers.any(other => other.leader == name)
+  can_lead = @layers.map(other => other.change != 0 and other.leader is none)
   edit layer = @layers[Int(name)]
   match order {
     :start | :stop if layer.change != 0 => layer.is_running = order is :start
-    :count_up(value) if not layer.is_running => layer = ModelLayer {
-      value,
-      change: 1,
-      aired: layer.aired,
+    :count_up(value) | :count_down(value) if not layer.is_running => {
+      change = if order is :count_up(_) { 1 } else { -1 }
+      layer = ModelLayer { ..layer, value, set_to: value, change, run: 0 }
     }
-    :count_down(value) if not layer.is_running => layer = ModelLayer {
-      value,
-      change: -1,
-      aired: layer.aired,
+    :text(value) if not layer.is_running and not leads and layer.leader is none => {
+      layer = ModelLayer { value, aired: layer.aired }
     }
-    :text(value) if not layer.is_running => layer = ModelLayer { value, aired: layer.aired }
+    :follow(leader, hides)
+        if layer.change != 0 and can_lead[Int(leader)] and leader != name and not leads => {
+      layer = ModelLayer { ..layer, leader, hides }
+    }
+    :unfollow if layer.change != 0 => layer.leader = none
+    :reset(time) if layer.leader is not none => {
+      layer = ModelLayer { ..layer, value: time.map(value => Int(value)) else layer.set_to, run: 0 }
+    }
     :on => if not @stack.has(name) {
       @stack.push(name)
       layer.aired = 0
@@ -423,15 +456,28 @@ fn Model.obey(edit self, name: Name, order: Order) {
 }
 
 fn Model.tick(edit self) {
+  is_playing = @layers.map(layer => layer.is_running and not layer.is_time_up())
   for edit layer in @layers {
     layer.aired += 1
     if not layer.is_running { continue }
+    if layer.leader is some(leader) and not is_playing[Int(leader)] { continue }
     layer.run += 1
     if layer.run % 25 == 0 { layer.value = max(layer.value + layer.change, 0) }
   }
 }
 
-fn Model.picture(self) -> Text { @stack.map(name => "{@layers[Int(name)].value}").join(" ") }
+fn Model.text_of(self, layer: ModelLayer) -> Text {
+  if layer.hides and layer.leader is some(name) {
+    leader = @layers[Int(name)]
+    if layer.change < 0 and leader.change < 0 and layer.frames_to_zero() > leader.frames_to_zero() {
+      return ""
+    }
+  }
+
+  "{layer.value}"
+}
+
+fn Model.picture(self) -> Text { @stack.map(name => @text_of(@layers[Int(name)])).join(" ") }
 
 fn Model.frames(self) -> List<(Text, Int?)> {
   @stack.map(name => {
@@ -440,9 +486,20 @@ fn Model.frames(self) -> List<(Text, Int?)> {
   })
 }
 
+// Few random runs would get as far as two running countdowns that are tied and nearly over.
+const last_seconds: List<Step> = [
+  :send(:game, :stop),
+  :send(:game, :count_down(4)),
+  :send(:shot, :follow(:game, hides: true)),
+  :send(:game, :start),
+  :send(:shot, :start),
+]
+
 test "through any commands and crashes, the picture is a plain model's" (steps: Steps)
     with scenarios, Graphics = FakeGraphics {} {
   set_time_limit(120s)
+
+  opening = each(List<Step>(), last_seconds)
 
   // A task that resumes late can be in the next frame, which the model can't know.
   sim.set_max_delay(0s)
@@ -453,13 +510,13 @@ test "through any commands and crashes, the picture is a plain model's" (steps: 
     var model = Model {
       layers: [
         ModelLayer { value: 0, change: 1, is_running: true },
-        ModelLayer { value: 3, change: -1 },
+        ModelLayer { value: 3, set_to: 3, change: -1 },
         ModelLayer { value: 0 },
       ],
       stack: [:game, :shot, :score],
     }
 
-    for step in steps + [:wait(25)] {
+    for step in opening + steps + [:wait(25)] {
       match step {
         :send(name, order) => {
           keeper.type_text(line_for(name, order))
