@@ -20,7 +20,7 @@ pub type MatchClock {
 // A new clock waits for its start cue.
 pub fn MatchClock.new(direction: Direction, preset: Preset, now: Frames) -> MatchClock {
   claim result.direction == direction and result.preset == preset and result.cued_at == now
-  claim not result.is_running
+  claim not result.is_running and result.full_time == preset
   claim every later: Frames {
     if now <= later { result.frames_run(later) == 0 }
   }
@@ -53,7 +53,7 @@ pub fn MatchClock.frames_run(self, now: Frames) -> Frames {
 pub fn MatchClock.cue(edit self, is_running: Bool, now: Frames) {
   require @cued_at <= now
   claim @direction == old @direction and @preset == old @preset and @cued_at == now
-  claim @is_running == is_running
+  claim @is_running == is_running and @full_time == old @full_time
   claim every later: Frames {
     if now <= later {
       @frames_run(later) == (old self).frames_run(now) + if is_running { later - now } else { 0 }

@@ -1,10 +1,10 @@
 // What should be on air. This is the only record of it, so the renderer holds nothing that can't
 // be put back.
 
-import ./clocks { MatchClock }
+import ./clocks { Direction, MatchClock }
 import ./commands { Action, Command }
 import ./frames { Frames, Rate }
-import ./readings { Preset }
+import ./readings { Preset, Reading }
 import ./ties { Tie, Ties }
 
 // A layer as the renderer should have it on one frame.
@@ -30,6 +30,18 @@ pub type Show {
     if layer.content is :clock(clock) { clock.cued_at <= @now }
   }
 
+  // Both ends of a tie have clocks, no leader is a follower, and a follower's time is never ahead
+  // of the output's.
+  claim every name, tie in @ties.by_follower {
+    @layers.get(name) is some(layer)
+      and layer.content is :clock(clock)
+      and @layers.get(tie.leader) is some(leading_layer)
+      and leading_layer.content is :clock(leading)
+      and not @ties.by_follower.has(tie.leader)
+      and leading.cued_at <= @now
+      and clock.cued_at <= tie.offset + leading.frames_played(@rate, @now) <= @now
+  }
+
 pub table Refusal  | message: LogLine {
   no_such_template | "there's no template with that name"
   no_such_layer    | "there's no layer with that name"
@@ -46,33 +58,14 @@ pub table Refusal  | message: LogLine {
 
 pub fn Show.new(rate: Rate, templates: [Text]) -> Show {
   claim result.rate == rate and result.now == 0 and result.layers.is_empty()
+  claim result.ties.by_follower.is_empty()
   claim every name: Text { result.templates.has(name) == templates.has(name) }
 
   Show { rate, templates: Set.of(templates) }
 }
 
-fn Show.clock_of(self, name: Str) -> MatchClock? {
+spec fn Show.clock_of(self, name: Text) -> MatchClock? {
   if @layers.get(name) is some(layer) and layer.content is :clock(clock) { clock } else { none }
-}
-
-// The present frame, in the time that this layer's clock keeps.
-fn Show.time_for(self, name: Str) -> Frames {
-  tie = @ties.by_follower.get(name) else return @now
-  tie.offset + @leading_clock(tie).frames_played(@rate, @now)
-}
-
-fn Show.leading_clock(self, tie: Tie) -> MatchClock {
-  @clock_of(tie.leader) else panic("a leader keeps its clock")
-}
-
-// A follower with `hide` is blank while it can't run out before its leader does. This compares
-// frames, since two readings that change on different frames would make it flicker.
-fn Show.is_hidden(self, name: Str, clock: MatchClock) -> Bool {
-  @ties.by_follower.get(name) is some(tie)
-    and tie.hides
-    and clock.frames_left(@rate, @time_for(name)) is some(own)
-    and @leading_clock(tie).frames_left(@rate, @now) is some(leaders)
-    and own > leaders
 }
 
 spec fn Show.leader_of(self, name: Text) -> Text? { @ties.by_follower.get(name)?.leader }
@@ -105,19 +98,69 @@ spec fn Show.allows(self, command: Command) -> Bool {
   }
 }
 
-spec fn is_carried_out(action: Action, earlier: Content, later: Content, now: Frames) -> Bool {
-  match action {
-    :set_text(text) => later == :text(text)
-    :set_clock(direction, preset) => later == :clock(MatchClock(direction, preset, now))
-    :start | :stop => earlier is :clock(before_cue)
-      and later is :clock(after_cue)
-      and after_cue.is_running == (action is :start)
-      and after_cue.direction == before_cue.direction
-      and after_cue.preset == before_cue.preset
-      and after_cue.frames_run(now) == before_cue.frames_run(now)
-    :follow(_, _) | :unfollow | :reset(_) => later is :clock(_)
-    :build(_) | :take_on | :take_off => later == earlier
+// What a layer's clock amounts to on the present frame, however it keeps time.
+spec data ClockState {
+  direction: Direction,
+  preset: Preset,
+  full_time: Preset,
+  is_running: Bool,
+  frames_run: Int,
+  value: Reading,
+  frames_left: Int?,
+}
+
+spec fn Show.state_of(self, name: Text) -> ClockState? {
+  clock = @clock_of(name) else return none
+  now = @time_for(name)
+  ClockState {
+    direction: clock.direction,
+    preset: clock.preset,
+    full_time: clock.full_time,
+    is_running: clock.is_running,
+    frames_run: clock.frames_run(now),
+    value: clock.reading(@rate, now),
+    frames_left: clock.frames_left(@rate, now),
   }
+}
+
+spec fn is_carried_out(action: Action, earlier: ClockState?, later: ClockState?) -> Bool {
+  match action {
+    :set_text(_) => later is none
+    :set_clock(direction, preset) => later is some(new)
+      and new.direction == direction
+      and new.preset == preset
+      and new.full_time == preset
+      and not new.is_running
+      and new.frames_run == 0
+      and new.value == preset
+    :reset(time) => earlier is some(was)
+      and later is some(new)
+      and new.direction == was.direction
+      and new.preset == (time else was.full_time)
+      and new.full_time == was.full_time
+      and new.is_running == was.is_running
+      and new.frames_run == 0
+      and new.value == new.preset
+    :start | :stop => earlier is some(was)
+      and later == ClockState { ..was, is_running: action is :start }
+    :build(_) | :take_on | :take_off | :follow(_, _) | :unfollow => later == earlier
+  }
+}
+
+// How many of the next `frames` frames this layer's clock should gain.
+spec fn Show.gain(self, name: Text, frames: Int) -> Int {
+  if @state_of(name)?.is_running != true { return 0 }
+  leader = @leader_of(name) else return frames
+  leading = @state_of(leader) else return 0
+  if leading.is_running { min(frames, leading.frames_left else frames) } else { 0 }
+}
+
+spec fn Show.should_hide(self, name: Text) -> Bool {
+  @ties.by_follower.get(name) is some(tie)
+    and tie.hides
+    and @state_of(name)?.frames_left is some(own)
+    and @state_of(tie.leader)?.frames_left is some(leaders)
+    and own > leaders
 }
 
 // Says that nothing but the time differs.
@@ -127,24 +170,29 @@ pub spec fn Show.is_same_but_later(self, earlier: Show) -> Bool {
     and identical(@templates, earlier.templates)
     and identical(@layers, earlier.layers)
     and identical(@on_air_since, earlier.on_air_since)
+    and identical(@ties, earlier.ties)
 }
 
 pub fn Show.advance(edit self, now: Frames) {
   require @now <= now
   claim identical(self, Show { ..old self, now })
 
-  // A running clock gains every frame that passes and never counts backward, and a stopped one
-  // holds.
+  // A running clock gains every frame that passes, or if it's a follower, those that its leader
+  // runs until its time is up. None counts backward, and one that gains no frame keeps its value.
   claim every name: Text {
-    if (old self).clock_of(name) is some(earlier) {
-      was = earlier.reading(@rate, old @now)
-      @clock_of(name) is some(later)
-        and if earlier.is_running {
-          later.frames_run(now) == earlier.frames_run(old @now) + (now - old @now)
-            and clocks.is_not_backward(earlier.direction, was, later.reading(@rate, now))
-        } else {
-          later.reading(@rate, now) == was
-        }
+    if (old self).state_of(name) is some(earlier) {
+      gain = (old self).gain(name, now - old @now)
+      @state_of(name) is some(later)
+        and later.frames_run == earlier.frames_run + gain
+        and clocks.is_not_backward(earlier.direction, earlier.value, later.value)
+        and if gain == 0 { later == earlier }
+    }
+  }
+
+  // A follower that's started never flickers. One that's stopped may be hidden, but doesn't return.
+  claim every name: Text {
+    if (old self).should_hide(name) or @state_of(name)?.is_running == true {
+      @should_hide(name) == (old self).should_hide(name)
     }
   }
 
@@ -161,8 +209,25 @@ pub fn Show.apply(edit self, command: Command) {
   claim if succeeds {
     @layers.get(command.layer) is some(later) and match (old @layers).get(command.layer) {
       none => command.action is :build(template) and later == Layer { template, content: :text("") }
-      some(earlier) => later.template == earlier.template
-        and is_carried_out(command.action, earlier.content, later.content, @now)
+      some(earlier) => later.template == earlier.template and match command.action {
+        :set_text(text) => later.content == :text(text)
+        :take_on | :take_off => later.content == earlier.content
+        else => later.content is :clock(_)
+      }
+    }
+  }
+
+  claim if succeeds {
+    is_carried_out(command.action, (old self).state_of(command.layer), @state_of(command.layer))
+  }
+
+  // Only `follow` and `unfollow` change a tie, so it outlasts a new clock.
+  claim if succeeds {
+    tie = @ties.by_follower.get(command.layer)
+    match command.action {
+      :follow(leader, hides) => tie is some(new) and new.leader == leader and new.hides == hides
+      :unfollow => tie is none
+      else => identical(@ties, old @ties)
     }
   }
 
@@ -171,7 +236,13 @@ pub fn Show.apply(edit self, command: Command) {
     if other != command.layer {
       @layers.get(other) == (old @layers).get(other)
         and @on_air_since.get(other) == (old @on_air_since).get(other)
+        and @ties.by_follower.get(other) == (old @ties).by_follower.get(other)
     }
+  }
+
+  // Nor does it move another layer's clock, even a follower of its own.
+  claim every other: Text {
+    if other != command.layer { @state_of(other) == (old self).state_of(other) }
   }
 
   // Only `on` and `off` change what's on air or its order, and a repeated one changes nothing.
@@ -185,24 +256,28 @@ pub fn Show.apply(edit self, command: Command) {
     }
   }
 
-  // A stopped clock keeps its value, on every later frame, until its own start, clock or text.
+  // A stopped clock keeps its value, on every later frame, until its own start, clock, reset or
+  // text.
   claim every layer_name: Text, frame: Frames {
     if (old self).clock_of(layer_name) is some(earlier)
         and not earlier.is_running
         and @now <= frame {
-      (layer_name == command.layer and command.action is :start | :set_clock(_, _) | :set_text(_))
+      (layer_name == command.layer
+          and command.action is :start | :set_clock(_, _) | :reset(_) | :set_text(_))
         or (@clock_of(layer_name) is some(later)
           and not later.is_running
           and later.reading(@rate, frame) == earlier.reading(@rate, @now))
     }
   }
 
-  // No command takes a running clock away, turns it around or makes it jump.
+  // No command takes a running clock away or turns it around, and only a follower's own reset makes
+  // it jump.
   claim every layer_name: Text {
-    if (old self).clock_of(layer_name) is some(earlier) and earlier.is_running {
-      @clock_of(layer_name) is some(later)
+    if (old self).state_of(layer_name) is some(earlier) and earlier.is_running {
+      is_reset = layer_name == command.layer and command.action is :reset(_)
+      @state_of(layer_name) is some(later)
         and later.direction == earlier.direction
-        and later.reading(@rate, @now) == earlier.reading(old @rate, old @now)
+        and (later.value == earlier.value or (is_reset and @leader_of(layer_name) is not none))
     }
   }
 
@@ -213,15 +288,8 @@ pub fn Show.apply(edit self, command: Command) {
       if not @templates.has(template) { fail Refusal.no_such_template }
       @layers[name] = Layer { template }
     }
-    :set_text(text) => {
-      if @ties.is_follower(name) or @ties.is_leader(name) { fail Refusal.clock_is_tied }
-      @replace_content(name, :text(text))
-    }
-    :set_clock(direction, preset) => {
-      var clock = MatchClock(direction, preset, @time_for(name))
-      if @clock_of(name) is some(earlier) { clock.take_over(earlier, @rate) }
-      @replace_content(name, :clock(clock))
-    }
+    :set_text(text) => @set_text(name, text)
+    :set_clock(direction, preset) => @set_clock(name, direction, preset)
     :follow(leader, hides) => @follow(name, leader, hides)
     :unfollow => @retie(name, none)
     :reset(time) => @reset(name, time)
@@ -238,12 +306,22 @@ pub fn Show.apply(edit self, command: Command) {
   }
 }
 
-fn Show.replace_content(edit self, name: Str, take content: Content) {
-  proved require if content is :clock(clock) { clock.cued_at <= @now }
-
+fn Show.set_text(edit self, name: Str, text: Str) {
+  if @ties.is_follower(name) or @ties.is_leader(name) { fail Refusal.clock_is_tied }
   edit layer = @layers.get(name) else fail Refusal.no_such_layer
   if layer.content is :clock(clock) and clock.is_running { fail Refusal.clock_is_running }
-  layer.content = content
+  layer.content = :text(text)
+}
+
+fn Show.set_clock(edit self, name: Str, direction: Direction, preset: Preset) {
+  var clock = MatchClock(direction, preset, @time_for(name))
+  edit layer = @layers.get(name) else fail Refusal.no_such_layer
+  if layer.content is :clock(earlier) {
+    if earlier.is_running { fail Refusal.clock_is_running }
+    clock.take_over(earlier, @rate)
+  }
+
+  layer.content = :clock(clock)
 }
 
 fn Show.cue(edit self, name: Str, is_running: Bool) {
@@ -262,7 +340,7 @@ fn Show.reset(edit self, name: Str, time: Preset?) {
 }
 
 fn Show.follow(edit self, name: Str, leader: Str, hides: Bool) {
-  leading = @clock_of(leader) else fail Refusal.no_leading_clock
+  leading = @find_clock(leader) else fail Refusal.no_leading_clock
   if leader == name { fail Refusal.follows_itself }
   if @ties.is_follower(leader) { fail Refusal.leader_follows }
   if @ties.is_leader(name) { fail Refusal.has_followers }
@@ -271,6 +349,14 @@ fn Show.follow(edit self, name: Str, leader: Str, hides: Bool) {
 
 // A new tie has to begin at the output's present frame, as the time of a clock with no tie does.
 fn Show.retie(edit self, name: Str, take tie: Tie?) {
+  proved require if tie is some(new) {
+    new.leader != name
+      and @leader_of(new.leader) is none
+      and not @has_followers(name)
+      and @clock_of(new.leader) is some(leading)
+      and new.offset + leading.frames_played(@rate, @now) == @now
+  }
+
   own_now = @time_for(name)
   edit layer = @layers.get(name) else fail Refusal.no_such_layer
   :clock(clock) = edit layer.content else fail Refusal.not_a_clock
@@ -278,20 +364,50 @@ fn Show.retie(edit self, name: Str, take tie: Tie?) {
   @ties.set(name, tie)
 }
 
+fn Show.find_clock(self, name: Str) -> MatchClock? {
+  layer = try @layers.get(name)
+  :clock(clock) = layer.content else return none
+  clock
+}
+
+// The present frame, in the time that this layer's clock keeps.
+fn Show.time_for(self, name: Str) -> Frames {
+  tie = @ties.by_follower.get(name) else return @now
+  tie.offset + @leading_clock(tie).frames_played(@rate, @now)
+}
+
+fn Show.leading_clock(self, tie: Tie) -> MatchClock {
+  @find_clock(tie.leader) else panic("a leader keeps its clock")
+}
+
+// A follower with `hide` is blank while it can't run out before its leader does. This compares
+// frames, since two readings that change on different frames would make it flicker.
+fn Show.is_hidden(self, name: Str, clock: MatchClock) -> Bool {
+  proved require @clock_of(name) == clock
+  claim never panics
+
+  @ties.by_follower.get(name) is some(tie)
+    and tie.hides
+    and clock.frames_left(@rate, @time_for(name)) is some(own)
+    and @leading_clock(tie).frames_left(@rate, @now) is some(leaders)
+    and own > leaders
+}
+
 // Returns the layers that are on air now, from the bottom of the stack to the top.
 pub fn Show.on_air(self) -> List<LayerState> {
   claim result.map(state => state.name) == @stack()
   claim result.all_distinct(state => state.name)
 
-  // A clock's layer has its reading and the frames that it has run. Any other has its own text and
-  // the frames since it went on air.
+  // A clock's layer has its reading, unless it's hidden, and the frames that it has run. Any other
+  // has its own text and the frames since it went on air.
   claim every state in result {
     @layers.get(state.name) is some(layer)
       and @on_air_since.get(state.name) is some(since)
       and state.template == layer.template
       and match layer.content {
-        :clock(clock) =>
-          state.text == clock.reading(@rate, @now).text() and state.frame == clock.frames_run(@now)
+        :clock(_) => @state_of(state.name) is some(clock)
+          and state.text == if @should_hide(state.name) { "" } else { clock.value.text() }
+          and state.frame == clock.frames_run
         :text(fixed) => state.text == fixed and state.frame == @now - since
       }
   }
