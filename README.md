@@ -53,6 +53,10 @@ A follower keeps its own `start` and `stop`, but only counts while its leader ru
 So `stop game` holds the shot clock and every penalty clock. A clock can't be both a leader and a
 follower, and `text` is refused on either. A tie outlasts a new `clock`, as for the next period.
 
+In the example, the shot clock follows the game clock with `hide`. A whistle is `stop game`. A new
+possession is `reset shot`, which gives 24 even after a `reset shot 14`. The shot clock is blank
+whenever it can't run out before the period does.
+
 ## Templates
 A template file is UTF-8, and `#` begins a comment line. examples/basketball.cg is a whole one.
 
@@ -69,30 +73,39 @@ the screen's edge. If it still has no room, it's cut and ends in `…`. NOTES.md
 **The clocks**
 - A clock's value is its preset, plus or minus the whole seconds or tenths in the frames that it has
   run, at the output's rate. A countdown stays at zero.
-- `start` starts a clock and `stop` stops it. A running clock gains every frame that passes, and the
-  passing of frames changes nothing else in the show.
-- A clock's value never goes backward from one frame to a later one, and no cue makes it jump. No
-  command takes a running clock away, turns it around or changes its current value.
-- A stopped clock has exactly its value at the stop cue, until its own `start`, `clock` or `text`.
+- `start` starts a clock and `stop` stops it. A running clock that follows none gains every frame
+  that passes, and the passing of frames changes no layer, tie or stacking order.
+- A started follower gains exactly the frames that its leader runs until it shows zero, however many
+  pass at once.
+- A clock's value never goes backward from one frame to a later one, and no cue, `follow` or
+  `unfollow` makes it jump. No command takes a running clock away or turns it around, and only a
+  follower's own `reset` changes its current value.
+- A stopped clock has exactly its value at the stop cue, until its own `start`, `clock`, `reset` or
+  `text`.
+- A follower is hidden just when it has `hide`, both count down and it needs more frames to reach zero
+  than its leader. With no new command, a started follower stays hidden or stays shown.
 - A clock's text reads back as its value, for any value that a clock can be set to. Which characters
   it's written in is only tested.
 
 **The commands**
 - Once a line has been read as a command, the show gets it once, on the frame that's going out.
   Which command a line's words stand for is only tested.
-- A command does to its own layer what the table above says, and leaves the other layers alone.
+- A command does to its own layer what the table above says, and leaves the other layers alone. It
+  changes no other clock's current value, even a follower's. Only `follow` and `unfollow` change a tie.
 - Only `on` and `off` change what's on air, or its order. `on` adds a layer on top, unless it's on
   air already, and `off` leaves the others in their order.
 - The show refuses a command only if it names an unknown layer or template, builds a layer twice,
-  cues a layer that has no clock, or replaces a running clock. It refuses all of those.
+  cues, ties or unties a layer that has no clock, sends `clock` or `text` to a running clock, sends
+  `text` to a leader or a follower, resets anything but a follower, or would make a clock both a leader
+  and a follower. It refuses all of those.
 - A line that's mistyped or refused changes nothing in the show. Neither reading a command nor
   carrying it out can panic, and no command holds a zero byte, which C couldn't take.
 - During a match, the keeper makes none of the log or print calls that block until they're read.
 
 **The renderer**
 - The layers that are sent for a frame are those on air, in their order. Each has its template, its
-  text or its clock's reading, and the frame that the clocks imply. They're worked out after any wait
-  for the renderer to restart.
+  text or its clock's reading (or an empty text if that's hidden), and the frame that the clocks
+  imply. They're worked out after any wait for the renderer to restart.
 - Whenever the renderer is asked to draw, the calls that it has accepted leave it with just those
   layers on air, in that order, with those templates, texts and frames.
 - A layer never goes on air until the renderer has built it and accepted its text and its frame.
@@ -112,12 +125,14 @@ renderer always gives one, that the keeper goes on drawing, or that it ever gets
 ## What's only tested
 - Splitting the input into lines and reading their words, the options, the frame rates' table, the
   messages, the exit codes and printing the pictures. One test runs the whole keeper through generated
-  commands and crashes, beside a model that ticks three layers a frame at a time.
+  commands and crashes, beside a model that ticks three layers, with their ties, a frame at a time.
 - Noticing a crash, and coming back from it with the same templates. test/crashes.py kills the real
   renderer between calls, inside them and as it restarts, and checks the pictures that come back.
 - Noticing a hang, ending it, exiting during it, and all their time limits. In simulated time, each
   kind of call takes a generated time. test/hangs.py freezes the real renderer, and builds a copy in
   which each kind of call gets stuck, or is held up until after the layers are back.
+- That a follower comes back on air with the right time. test/followers.py runs out a leader of
+  100,000 followers while the real renderer is frozen.
 - That a picture goes out on each frame, and that a cue is read as it arrives, including during a
   restart and over a 45-minute half in simulated time. test/stalls.py pauses the terminal, and
   leaves standard error unread.
