@@ -1,7 +1,12 @@
 # Notes
 
 ## Open questions about the spec
-None.
+- **May `tenths LAYER off` make a countdown show more time?** It's meant to show straight away, but a
+  clock at 44.3 reads 0:45 in its own form, and rule 2 forbids that step. So does a second `tenths`
+  with a number that's too low to cover the clock. Rule 2 wins for now: the command is taken, and the
+  clock finishes that second in tenths, as 44.3, 44.2, 44.1, 0:44. One that's stopped or held stays at
+  44.3 until it runs on, or gets a `clock` or a `reset`. This is so off air and while hidden too, since
+  viewers may have just seen 44.3. Cutting it to 0:44 would break rule 3, and show 0 with time left.
 
 ## Rules that must always hold
 1. A running clock shows the time of the whole frames since its start cue, at the output frame rate.
@@ -9,6 +14,7 @@ None.
 2. A clock never counts backward: one counting down never shows more time than on the previous frame,
    and one counting up never shows less. This holds for each clock from when it's set.
 3. A stopped clock shows exactly its value at the stop cue, unless it's a follower that's hidden.
+   `tenths` may show that value more exactly.
 4. After a crash or a hang, every layer that was on air is on air again, in the same stacking order,
    from the same template, and at the frame that the clocks imply.
 5. A layer's text is set before it goes on air.
@@ -26,6 +32,9 @@ None.
 13. `follow`, `unfollow` and a leader's cues never make a clock's value jump or go backward. Only
     `clock` and `reset` set a new one.
 14. While both clocks run with no new command, a follower never flickers between hidden and shown.
+15. `tenths` never changes the frame on which a clock runs out, or on which a follower is held or
+    hidden.
+16. After a crash or a hang, a clock comes back just as it would have shown on that frame without one.
 
 ## Other rules
 - The renderer draws on a grid of characters, which the keeper prints. There's no video output.
@@ -48,6 +57,8 @@ None.
   is always shown.
 - `reset` without a time takes the time and the form of the layer's last accepted `clock`, even one
   from before the tie. Any `reset` drops the part of a second, and starts the animation again.
+- `tenths` compares SECONDS with the time in tenths. So with 60, a clock shows 1:00 for only a tenth.
+- A clock that counts up, or whose own form has tenths, keeps its `tenths` setting for a later clock.
 - A repeated `start`, `stop`, `on` or `off` changes nothing. To raise a layer, take it off and on.
 - A layer's name can be used only once. A new layer's text is empty.
 - A command with a control character inside it, even a tab or a right-to-left mark, is refused. Each
