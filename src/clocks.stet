@@ -3,9 +3,10 @@
 // its tie, and not by the output, so `now` is always in the time that the clock keeps.
 
 import ./frames { Frames, Rate }
-import ./readings { Preset, Reading }
+import ./readings { Preset, Reading, Ticks }
 
 pub type Direction = up | down
+pub type TenthsLimit = Int where 1 <= it <= 60  // In seconds.
 
 pub type MatchClock {
   pub readonly direction: Direction,
@@ -15,6 +16,11 @@ pub type MatchClock {
   pub readonly cued_at: Frames,  // The frame at which it was last set, started or stopped.
   pub readonly run_before_cue: Frames,
   pub readonly played_earlier: Frames = 0,  // The frames played by the clocks that it replaced.
+  pub readonly tenths_below: TenthsLimit? = none,
+
+  // If `tenths_below` changed while tenths were showing, they last until this many seconds are
+  // left.
+  pub readonly tenths_until: Size? = none,
 } where played_earlier + run_before_cue <= cued_at
 
 // A new clock waits for its start cue.
@@ -35,11 +41,16 @@ pub fn MatchClock.new(direction: Direction, preset: Preset, now: Frames) -> Matc
   }
 }
 
-// Carries on from an earlier clock's frames of play, so that its followers don't jump.
+// Carries on from an earlier clock's frames of play, so that its followers don't jump, and keeps
+// its setting for tenths.
 pub fn MatchClock.take_over(edit self, earlier: MatchClock, rate: Rate) {
   require earlier.cued_at <= @cued_at and @run_before_cue == 0
 
-  self = MatchClock { ..self, played_earlier: earlier.frames_played(rate, @cued_at) }
+  self = MatchClock {
+    ..self,
+    played_earlier: earlier.frames_played(rate, @cued_at),
+    tenths_below: earlier.tenths_below,
+  }
 }
 
 // Frames are kept across a stop, and not seconds, so stopping often loses no part of a second.
@@ -75,7 +86,22 @@ pub fn MatchClock.cue(edit self, is_running: Bool, now: Frames) {
 pub fn MatchClock.reset(edit self, time: Preset?, now: Frames) {
   require @cued_at <= now
 
-  self = MatchClock { ..self, preset: time else @full_time, cued_at: now, run_before_cue: 0 }
+  self = MatchClock {
+    ..self,
+    preset: time else @full_time,
+    cued_at: now,
+    run_before_cue: 0,
+    tenths_until: none,
+  }
+}
+
+// A countdown that shows 44.3 reads 45 in its own form. So that it never shows more time than it
+// did, it finishes that second in tenths, whatever the new limit.
+pub fn MatchClock.set_tenths(edit self, limit: TenthsLimit?, rate: Rate, now: Frames) {
+  require @cued_at <= now
+
+  @tenths_until = @tenths_shown(rate, now).map(tenths => tenths / 10)
+  @tenths_below = limit
 }
 
 // Moves the clock to another way of keeping time, in which the frame that was `own_now` is `now`.
@@ -103,6 +129,25 @@ pub fn MatchClock.reading(self, rate: Rate, now: Frames) -> Reading {
   }
 
   Reading { ..@preset, ticks }
+}
+
+// What the clock shows: its reading, or seconds and tenths as a countdown nears its end.
+pub fn MatchClock.face(self, rate: Rate, now: Frames) -> Reading {
+  require @cued_at <= now
+
+  tenths = @tenths_shown(rate, now) else return @reading(rate, now)
+  Reading { ticks: tenths, has_minutes: false, has_tenths: true }
+}
+
+// Returns the tenths that are left, or none if the clock shows in its own form.
+fn MatchClock.tenths_shown(self, rate: Rate, now: Frames) -> Ticks? {
+  require @cued_at <= now
+
+  if @direction is :up or @preset.has_tenths { return none }
+  left = max(@preset.ticks * 10 - @frames_run(now) * rate.seconds * 10 / rate.frames, 0)
+  is_near_end = @tenths_below is some(limit) and left < limit * 10
+  is_finishing_second = @tenths_until is some(seconds) and left > seconds * 10
+  if is_near_end or is_finishing_second { left } else { none }
 }
 
 // How many frames a countdown runs in all before it shows zero. The longest don't fit in an Int.

@@ -7,7 +7,7 @@ fn started(direction: Direction, preset: Str, now: Frames) -> MatchClock {
 }
 
 fn MatchClock.shown(self, frames: [Frames], rate: Rate = :fps_25) -> List<Text> {
-  frames.map(frame => @reading(rate, frame).text())
+  frames.map(frame => @face(rate, frame).text())
 }
 
 test "a clock changes once a whole second of frames has gone out since its cue" {
@@ -62,4 +62,35 @@ test "a countdown's frames left run out on the first frame that shows zero" (
 test "the longest countdown has an exact number of frames left, and a clock that counts up has none" {
   expect started(:down, "{1 << 56}", 0).frames_left(:fps_60, 1) == (60 << 56) - 1
   expect started(:up, "24", 0).frames_left(:fps_25, 1) is none
+}
+
+fn with_tenths(direction: Direction, preset: Str, limit: TenthsLimit) -> MatchClock {
+  var clock = started(direction, preset, 0)
+  clock.set_tenths(limit, :fps_25, 0)
+  clock
+}
+
+test "below its limit, a countdown shows seconds and tenths" {
+  expect with_tenths(:down, "1:01", 60).shown([24, 25, 27, 28, 29, 30, 1524, 1525, 1 << 47])
+    == ["1:01", "1:00", "1:00", "59.9", "59.9", "59.8", "0.1", "0.0", "0.0"]
+  expect with_tenths(:down, "6", 5).shown([32, 33], :fps_29_97) == ["5", "4.9"]
+  expect with_tenths(:down, "{1 << 56}", 60).shown([3]) == ["{1 << 56}"]
+}
+
+test "a clock that counts up, or has tenths of its own, keeps its form" {
+  expect with_tenths(:up, "0:03", 60).shown([0, 28]) == ["0:03", "0:04"]
+  expect with_tenths(:down, "0:04.5", 60).shown([0, 28]) == ["0:04.5", "0:03.4"]
+}
+
+test "a countdown that loses its tenths finishes the second first, and doesn't go back up" {
+  var clock = with_tenths(:down, "0:45", 60)
+  for _ in 0..each(1, 2) { clock.set_tenths(each(none, some(5)), :fps_25, 18) }
+  expect clock.shown([18, 20, 24, 25, 28, 50]) == ["44.3", "44.2", "44.1", "0:44", "0:44", "0:43"]
+}
+
+test "on a whole second, a countdown loses its tenths straight away" {
+  var clock = with_tenths(:down, "0:45", 60)
+  (frame, text) = each((0, "0:45"), (27, "0:44"), (9000, "0:00"))
+  clock.set_tenths(none, :fps_25, frame)
+  expect clock.shown([frame, frame + 5]) == [text, text]
 }
