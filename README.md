@@ -48,6 +48,8 @@ One to a line, on standard input. A line that begins with `#` is a comment.
 | `follow LAYER LEADER hide` | Does the same, and blanks its text while both count down and it needs more frames than LEADER to reach zero |
 | `unfollow LAYER` | Ends that tie, and any hiding. If its clock is started, it runs on from its present value |
 | `reset LAYER`, `reset LAYER TIME` | Gives a follower a new clock, which counts the same way and is started if the old one was. It begins at TIME, or else at the time of the layer's last `clock` |
+| `tenths LAYER SECONDS` | Makes its countdown show seconds and tenths, with no minutes, while it has less than SECONDS left. That's a whole number from 1 to 60 |
+| `tenths LAYER off` | Puts its clock back in its own form |
 
 A follower keeps its own `start` and `stop`, but only counts while its leader runs and has time left.
 So `stop game` holds the shot clock and every penalty clock. A clock can't be both a leader and a
@@ -56,6 +58,14 @@ follower, and `text` is refused on either. A tie outlasts a new `clock`, as for 
 In the example, the shot clock follows the game clock with `hide`. A whistle is `stop game`. A new
 possession is `reset shot`, which gives 24 even after a `reset shot 14`. The shot clock is blank
 whenever it can't run out before the period does.
+
+The example also has `tenths game 60` and `tenths shot 5`, so the game clock goes 1:01, 1:00, 59.9,
+59.8, and ends on 0.0. The setting outlasts `clock` and `reset`, but not `text`. It makes no
+difference to a clock that counts up, or whose own form has tenths.
+
+`tenths` shows straight away, **unless that would put time back on the clock.** A clock at 44.3 reads
+0:45 in its own form. So after `tenths game off`, or a lower number such as 5, it finishes that second
+first: 44.3, 44.2, 44.1, 0:44. If it's stopped, it stays at 44.3 until it runs on or is set again.
 
 ## Templates
 A template file is UTF-8, and `#` begins a comment line. examples/basketball.cg is a whole one.

@@ -1,6 +1,6 @@
 // The operator's commands and the clocks' cues, one to a line.
 
-import ./clocks { Direction }
+import ./clocks { Direction, TenthsLimit }
 import ./readings { Preset }
 
 pub data Command { layer: Text, action: Action }
@@ -16,15 +16,17 @@ pub type Action =
   | follow(leader: Text, hides: Bool)
   | unfollow
   | reset(Preset?)
+  | set_tenths(TenthsLimit?)
 
 pub table Mistake   | message: LogLine {
   not_utf8          | "the line isn't UTF-8"
   control_character | "the line has a control character"
-  unknown_command   | "expected layer, text, clock, start, stop, on, off, follow, unfollow or reset, and a layer's name"
+  unknown_command   | "expected layer, text, clock, start, stop, on, off, follow, unfollow, reset or tenths, and a layer's name"
   bad_layer         | "expected layer NAME TEMPLATE"
   bad_clock         | "expected clock LAYER up|down TIME, with a time like 12:00, 24 or 4.9"
   bad_follow        | "expected follow LAYER LEADER or follow LAYER LEADER hide"
   bad_reset         | "expected reset LAYER or reset LAYER TIME, with a time like 2:00, 14 or 4.9"
+  bad_tenths        | "expected tenths LAYER SECONDS, with a whole number from 1 to 60, or tenths LAYER off"
   extra_words       | "expected nothing after the layer's name"
 }
 
@@ -86,6 +88,14 @@ fn parse_action(verb: Str, rest: Str) -> Action {
       [] => :reset(none)
       [time] => :reset(readings.parse(time) else fail Mistake.bad_reset)
       else => fail Mistake.bad_reset
+    }
+    "tenths" => match words {
+      ["off"] => :set_tenths(none)
+      [digits] => {
+        seconds = digits.parse_digits(10) else fail Mistake.bad_tenths
+        :set_tenths(TenthsLimit.of(seconds) else fail Mistake.bad_tenths)
+      }
+      else => fail Mistake.bad_tenths
     }
     "start" | "stop" | "on" | "off" | "unfollow" if not words.is_empty() => fail Mistake.extra_words
     "start" => :start

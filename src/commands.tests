@@ -13,6 +13,9 @@ test "each command is read" {
   expect parse("unfollow a") == Command { layer: "a", action: :unfollow }
   expect parse("reset a") == Command { layer: "a", action: :reset(none) }
   expect parse("reset a 24") == Command { layer: "a", action: :reset(shot_clock) }
+  expect parse("tenths a 1") == Command { layer: "a", action: :set_tenths(1) }
+  expect parse("tenths a 60") == Command { layer: "a", action: :set_tenths(60) }
+  expect parse("tenths a off") == Command { layer: "a", action: :set_tenths(none) }
 }
 
 test "text is the rest of the line, and may be empty" {
@@ -33,4 +36,9 @@ test "a mistake is named" {
   expect parse(each("follow a", "follow a b hidden", "follow a b hide c")) fails Mistake.bad_follow
   expect parse(each("reset a 1:5", "reset a 14 now", "reset a down 14")) fails Mistake.bad_reset
   expect parse(each("stop game shot", "unfollow shot game")) fails Mistake.extra_words
+}
+
+test "tenths takes only off, or a whole number from 1 to 60" {
+  words = each("", "0", "61", "-5", "+5", "5.0", "0:05", "on", "5 x", "off 5", "9".repeat(30))
+  expect parse("tenths a {words}") fails Mistake.bad_tenths
 }

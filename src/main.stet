@@ -12,7 +12,8 @@ import ./renderer { Renderer }
 // Keeps a score bug on air, through crashes of its renderer. It reads commands from standard input:
 //   layer NAME TEMPLATE, text LAYER TEXT, on LAYER, off LAYER,
 //   clock LAYER up|down TIME, start LAYER, stop LAYER,
-//   follow LAYER LEADER [hide], unfollow LAYER, reset LAYER [TIME]
+//   follow LAYER LEADER [hide], unfollow LAYER, reset LAYER [TIME],
+//   tenths LAYER SECONDS|off
 data Options {
   templates: cli.File,
   rate: Rate = :fps_25,  // the output's frames per second

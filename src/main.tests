@@ -707,8 +707,8 @@ test "a line that's refused is reported, and the rest are obeyed" with scenarios
     expect result.stdout.ends_with("\n      <Acme>\n")
     expect result.stderr
       == "keeper: line 3: there's no layer with that name\n"
-        + "keeper: line 5: expected layer, text, clock, start, stop, on, off, follow, unfollow or reset, "
-        + "and a layer's name\n"
+        + "keeper: line 5: expected layer, text, clock, start, stop, on, off, follow, unfollow, reset "
+        + "or tenths, and a layer's name\n"
   })
 }
 

@@ -1,7 +1,7 @@
 // What should be on air. This is the only record of it, so the renderer holds nothing that can't
 // be put back.
 
-import ./clocks { Direction, MatchClock }
+import ./clocks { Direction, MatchClock, TenthsLimit }
 import ./commands { Action, Command }
 import ./frames { Frames, Rate }
 import ./readings { Preset, Reading }
@@ -87,7 +87,7 @@ spec fn Show.allows(self, command: Command) -> Bool {
       and @leader_of(command.layer) is none
       and not @has_followers(command.layer)
     :set_clock(_, _) => is_built and clock?.is_running != true
-    :start | :stop | :unfollow => clock is not none
+    :start | :stop | :unfollow | :set_tenths(_) => clock is not none
     :follow(leader, _) => clock is not none
       and @clock_of(leader) is not none
       and leader != command.layer
@@ -106,6 +106,7 @@ spec data ClockState {
   is_running: Bool,
   frames_run: Int,
   value: Reading,
+  face: Reading,
   frames_left: Int?,
 }
 
@@ -119,6 +120,7 @@ spec fn Show.state_of(self, name: Text) -> ClockState? {
     is_running: clock.is_running,
     frames_run: clock.frames_run(now),
     value: clock.reading(@rate, now),
+    face: clock.face(@rate, now),
     frames_left: clock.frames_left(@rate, now),
   }
 }
@@ -143,6 +145,9 @@ spec fn is_carried_out(action: Action, earlier: ClockState?, later: ClockState?)
       and new.value == new.preset
     :start | :stop => earlier is some(was)
       and later == ClockState { ..was, is_running: action is :start }
+    :set_tenths(_) => earlier is some(was)
+      and later is some(new)
+      and new == ClockState { ..was, face: new.face }
     :build(_) | :take_on | :take_off | :follow(_, _) | :unfollow => later == earlier
   }
 }
@@ -293,6 +298,7 @@ pub fn Show.apply(edit self, command: Command) {
     :follow(leader, hides) => @follow(name, leader, hides)
     :unfollow => @retie(name, none)
     :reset(time) => @reset(name, time)
+    :set_tenths(limit) => @set_tenths(name, limit)
     :start => @cue(name, is_running: true)
     :stop => @cue(name, is_running: false)
     :take_on => {
@@ -337,6 +343,13 @@ fn Show.reset(edit self, name: Str, time: Preset?) {
   :clock(clock) = edit layer.content else fail Refusal.not_a_clock
   if not @ties.is_follower(name) { fail Refusal.not_a_follower }
   clock.reset(time, now)
+}
+
+fn Show.set_tenths(edit self, name: Str, limit: TenthsLimit?) {
+  now = @time_for(name)
+  edit layer = @layers.get(name) else fail Refusal.no_such_layer
+  :clock(clock) = edit layer.content else fail Refusal.not_a_clock
+  clock.set_tenths(limit, @rate, now)
 }
 
 fn Show.follow(edit self, name: Str, leader: Str, hides: Bool) {
@@ -398,7 +411,7 @@ pub fn Show.on_air(self) -> List<LayerState> {
   claim result.map(state => state.name) == @stack()
   claim result.all_distinct(state => state.name)
 
-  // A clock's layer has its reading, unless it's hidden, and the frames that it has run. Any other
+  // A clock's layer has its face, unless it's hidden, and the frames that it has run. Any other
   // has its own text and the frames since it went on air.
   claim every state in result {
     @layers.get(state.name) is some(layer)
@@ -406,7 +419,7 @@ pub fn Show.on_air(self) -> List<LayerState> {
       and state.template == layer.template
       and match layer.content {
         :clock(_) => @state_of(state.name) is some(clock)
-          and state.text == if @should_hide(state.name) { "" } else { clock.value.text() }
+          and state.text == if @should_hide(state.name) { "" } else { clock.face.text() }
           and state.frame == clock.frames_run
         :text(fixed) => state.text == fixed and state.frame == @now - since
       }
@@ -418,7 +431,7 @@ pub fn Show.on_air(self) -> List<LayerState> {
       :text(fixed) => (copy fixed, @now - since)
       :clock(clock) => {
         now = @time_for(name)
-        shown = if @is_hidden(name, clock) { "" } else { clock.reading(@rate, now).text() }
+        shown = if @is_hidden(name, clock) { "" } else { clock.face(@rate, now).text() }
         (shown, clock.frames_run(now))
       }
     }

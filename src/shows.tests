@@ -214,6 +214,61 @@ test "a running follower never flickers, whatever the rate and the clocks' forms
   }
 }
 
+test "tenths shows straight away, running or stopped, on air or off" {
+  var show = three_layers()
+  show.run(0, "clock a down 0:45; on a; start a")
+  show.run(18, each("tenths a 60", "stop a; tenths a 60", "off a; tenths a 60; on a"))
+  expect show.at(18) == "a=44.3@18"
+}
+
+test "a second tenths replaces the first, and off does nothing to a clock that has none" {
+  var show = tied("down 0:45")
+  show.run(0, "tenths a 60; tenths a 40")
+  show.run(18, "tenths b off")
+  expect show.at(18) == "a=0:45@18 b=24@18"
+  expect show.at(128) == "a=39.9@128 b=19@128"
+}
+
+test "tenths outlasts clock and reset, but not text" {
+  var show = tied("down 12:00")
+  show.run(0, "tenths a 60; tenths b 5; stop a; clock a up 0; clock a down 0:30; reset b 4")
+  expect show.at(0) == "a=30.0@0 b=4.0@0"
+  show.run(0, "unfollow b; text a END; clock a down 0:30")
+  expect show.at(0) == "a=0:30@0 b=4.0@0"
+}
+
+test "tenths is refused on a layer with no clock" {
+  var show = three_layers()
+  expect show.run(0, each("tenths a 5", "tenths a off")) fails Refusal.not_a_clock
+  expect show.run(0, "tenths d 5") fails Refusal.no_such_layer
+}
+
+test "a clock that's stopped or held keeps its tenths after off, until it runs on" {
+  var show = tied("down 0:45")
+  show.run(0, "tenths a 60; tenths b 60")
+  show.run(18, "stop a")
+  show.run(50, "tenths a off; tenths b off")
+  expect show.at(100) == "a=44.3@18 b=23.3@18"
+  show.run(100, "start a")
+  expect show.at(107) == "a=0:44@25 b=23@25"
+}
+
+test "a new time after off is in the clock's own form straight away" {
+  var show = tied("down 0:45")
+  show.run(18, "tenths a 60; tenths b 60; tenths a off; tenths b off")
+  show.run(18, "stop a; clock a down 0:50; reset b")
+  expect show.at(18) == "a=0:50@0 b=24@0"
+}
+
+test "with tenths, a follower is held and hidden on the same frames" {
+  var show = tied("down 0:02")
+  show.run(0, "tenths a 60; tenths b 60; clock c down 1; follow c a hide; tenths c 5; on c")
+  expect show.at(25) == "a=1.0@25 b=23.0@25 c=1.0@0"
+  expect show.at(26) == "a=1.0@26 b=23.0@26 c=@0"
+  expect show.at(49) == "a=0.1@49 b=22.1@49 c=@0"
+  expect show.at(9000) == "a=0.0@9000 b=22.0@50 c=@0"
+}
+
 type Step = start | stop | take_on | take_off | wait(u8)
 
 // The model ticks: each frame that it runs adds a frame's time, and whole seconds are carried.
