@@ -225,6 +225,52 @@ test "a follower holds with its leader, and they change on the same frame"
   })
 }
 
+test "a game clock shows each tenth of its last minute, on its own frame"
+    with scenarios, Graphics = FakeGraphics {} {
+  with_keeper(() => {
+    keeper = start_match("", "down 1:01")
+    keeper.type_text("tenths game 60\n")
+    _ = tasks.sleep(63s)
+    frames = finish(keeper)
+    expect frames[..5] == ["0", "1 1:01", "25 1:00", "28 59.9", "30 59.8"]
+    expect frames.size == 603 and frames[602] == "1525 0.0"
+  })
+}
+
+test "a clock comes back in the form that it has by then, after a crash or a hang"
+    with scenarios, Graphics = FakeGraphics {} {
+  with_keeper(() => {
+    keeper = start_match("", "down 1:01")
+    keeper.type_text("tenths game 60\n")
+    _ = tasks.sleep(400ms)
+    if each(true, false) {
+      Graphics.has_crashed = true
+      Graphics.restart_ms = 970
+    } else {
+      Graphics.next_delays_ms[:draw] = 3_600_000
+    }
+
+    _ = tasks.sleep(1.12s)
+    expect finish(keeper)[1..4] == ["1 1:01", "11: the renderer is down", "36 59.6"]
+  })
+}
+
+test "tenths off never puts time back, even if the renderer is down for it"
+    with scenarios, Graphics = FakeGraphics {} {
+  with_keeper(() => {
+    keeper = start_match("", "down 0:45")
+    keeper.type_text("tenths game 60\n")
+    _ = tasks.sleep(720ms)
+    Graphics.has_crashed = true  // Frame 18.
+    Graphics.restart_ms = 90
+    _ = tasks.sleep(40ms)
+    keeper.type_text("tenths game off\n")
+    _ = tasks.sleep(1.5s)
+    expect finish(keeper).last_items(6)
+      == ["18 44.3", "19: the renderer is down", "22 44.2", "23 44.1", "25 0:44", "50 0:43"]
+  })
+}
+
 type Millis = Int where 0 <= it <= 3000
 
 test "any call that takes over a second is reported, and no quicker one is" (
@@ -636,11 +682,25 @@ test "a layer on top of another hides no more of it when its text is long" with 
   })
 }
 
-test "ties, resets and hiding give these pictures, and refuse these lines" with scenarios {
+// Each case has its commands, the last picture and the numbers of the lines that are refused.
+fn expect_three_clocks(cases: [(Text, Text, List<Int>)]) {
   setup = "layer game game; layer shot shot; layer pen pen; layer home home; text home HAWKS 0; "
     + "clock game down 12:00; clock shot down 24; clock pen down 2:00; "
     + "on game; on shot; on pen; on home"
-  cases: List<(Text, Text, List<Int>)> = [
+  with_keeper(() => {
+    for (commands, row, refused) in cases {
+      result = run_command("three_clocks", input: "{setup}; {commands}".replace("; ", "\n"))
+      expect result.exit_code == if refused.is_empty() { 0 } else { 1 }
+      expect result.stdout.ends_with("\n{row}\n")
+      reports = result.stderr.lines()
+      expect reports.size == refused.size
+      for at, line in refused { expect reports[at].starts_with("keeper: line {line}: ") }
+    }
+  })
+}
+
+test "ties, resets and hiding give these pictures, and refuse these lines" with scenarios {
+  expect_three_clocks([
     (
       "follow shot game; start shot; start game; reset shot 14",
       "[ 12:00][  14][ 2:00][HAWKS 0]",
@@ -687,17 +747,58 @@ test "ties, resets and hiding give these pictures, and refuse these lines" with 
       "[ 12:00][  24][ 2:00][HAWKS 0]",
       [14, 15, 16, 17, 18, 19, 20, 21],
     ),
-  ]
-  with_keeper(() => {
-    for (commands, row, refused) in cases {
-      result = run_command("three_clocks", input: "{setup}; {commands}".replace("; ", "\n"))
-      expect result.exit_code == if refused.is_empty() { 0 } else { 1 }
-      expect result.stdout.ends_with("\n{row}\n")
-      reports = result.stderr.lines()
-      expect reports.size == refused.size
-      for at, line in refused { expect reports[at].starts_with("keeper: line {line}: ") }
-    }
-  })
+  ])
+}
+
+test "tenths gives these pictures, and refuses these lines" with scenarios {
+  expect_three_clocks([
+    (
+      "clock game down 0:45; clock pen down 0:30; tenths game 60; start shot; tenths shot 5",
+      "[  45.0][  24][ 0:30][HAWKS 0]",
+      [],
+    ),
+    (
+      "clock game down 1:00; clock shot down 5; clock pen down 0:59; tenths game 60; "
+        + "tenths shot 5; tenths pen 60",
+      "[  1:00][   5][ 59.0][HAWKS 0]",
+      [],
+    ),
+    (
+      "tenths game 60; tenths shot 5; tenths pen 1; follow shot game; clock game down 0:09; "
+        + "reset shot 4; clock pen down 0:00",
+      "[   9.0][ 4.0][  0.0][HAWKS 0]",
+      [],
+    ),
+    (
+      "clock game down 0:45; tenths game 60; tenths game off; tenths shot 30; tenths shot 5; "
+        + "tenths pen off",
+      "[  0:45][  24][ 2:00][HAWKS 0]",
+      [],
+    ),
+    (
+      "clock game down 0:45.3; clock shot up 3; clock pen up 0:00; tenths game 60; "
+        + "tenths shot 5; tenths pen 60; clock pen down 0:20",
+      "[0:45.3][   3][ 20.0][HAWKS 0]",
+      [],
+    ),
+    (
+      "clock game down 0:03; clock shot down 4; clock pen down 0:03; follow shot game hide; "
+        + "follow pen game hide; tenths game 60; tenths shot 5",
+      "[   3.0][    ][ 0:03][HAWKS 0]",
+      [],
+    ),
+    (
+      "tenths pen 60; text pen PP; clock pen down 0:30; tenths home 60; clock home down 0:30",
+      "[ 12:00][  24][ 0:30][0:30   ]",
+      [16],
+    ),
+    (
+      "clock game down 0:45; tenths game 60; tenths game 0; tenths game 4.9; tenths game; "
+        + "tenths game off now; tenths shot 61; tenths shot 1:00; tenths shot 30 x; tenths nope 5",
+      "[  45.0][  24][ 2:00][HAWKS 0]",
+      [15, 16, 17, 18, 19, 20, 21, 22],
+    ),
+  ])
 }
 
 test "a line that's refused is reported, and the rest are obeyed" with scenarios {
