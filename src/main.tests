@@ -428,6 +428,7 @@ type Order =
   | follow(Name, hides: Bool)
   | unfollow
   | reset(u8?)
+  | tenths(u8?)
   | mistype
 
 type Step = send(Name, Order) | wait(u8) | crash
@@ -443,12 +444,26 @@ data ModelLayer {
   set_to: Int = 0,
   leader: Name? = none,
   hides: Bool = false,
+  tenths_below: Int = 0,
+  last_shown: Int? = none,  // In tenths. It's none for a clock that has just been set.
 }
 
 fn ModelLayer.is_time_up(self) -> Bool { @change < 0 and @value == 0 }
 
 fn ModelLayer.frames_to_zero(self) -> Int {
   if @value == 0 { 0 } else { @value * 25 - @run % 25 }
+}
+
+fn ModelLayer.tenths_left(self) -> Int { max(@value * 10 - @run % 25 * 10 / 25, 0) }
+
+// A countdown also shows tenths if its own form would be more time than it last showed.
+fn ModelLayer.shows_tenths(self) -> Bool {
+  would_go_back = @last_shown is some(tenths) and @value * 10 > tenths
+  @change < 0 and (@tenths_left() < @tenths_below * 10 or would_go_back)
+}
+
+fn ModelLayer.note_shown(edit self) {
+  @last_shown = if @shows_tenths() { @tenths_left() } else { @value * 10 }
 }
 
 data Model { layers: List<ModelLayer>, stack: List<Name>, refused: Int = 0 }
@@ -467,6 +482,8 @@ fn line_for(name: Name, order: Order) -> Text {
     :unfollow => "unfollow {name.name}\n"
     :reset(none) => "reset {name.name}\n"
     :reset(some(value)) => "reset {name.name} {value}\n"
+    :tenths(none) => "tenths {name.name} off\n"
+    :tenths(some(limit)) => "tenths {name.name} {limit}\n"
     :mistype => "off {name.name} now\n"
   }
 }
@@ -479,7 +496,7 @@ fn Model.obey(edit self, name: Name, order: Order) {
     :start | :stop if layer.change != 0 => layer.is_running = order is :start
     :count_up(value) | :count_down(value) if not layer.is_running => {
       change = if order is :count_up(_) { 1 } else { -1 }
-      layer = ModelLayer { ..layer, value, set_to: value, change, run: 0 }
+      layer = ModelLayer { ..layer, value, set_to: value, change, run: 0, last_shown: none }
     }
     :text(value) if not layer.is_running and not leads and layer.leader is none => {
       layer = ModelLayer { value, aired: layer.aired }
@@ -491,7 +508,10 @@ fn Model.obey(edit self, name: Name, order: Order) {
     :unfollow if layer.change != 0 => layer.leader = none
     :reset(time) if layer.leader is not none => {
       layer = ModelLayer { ..layer, value: time.map(value => Int(value)) else layer.set_to, run: 0 }
+      layer.last_shown = none
     }
+    :tenths(none) if layer.change != 0 => layer.tenths_below = 0
+    :tenths(some(limit)) if layer.change != 0 and 1 <= limit <= 60 => layer.tenths_below = limit
     :on => if not @stack.has(name) {
       @stack.push(name)
       layer.aired = 0
@@ -499,6 +519,8 @@ fn Model.obey(edit self, name: Name, order: Order) {
     :off => @stack.retain(other => other != name)
     else => @refused += 1
   }
+
+  layer.note_shown()
 }
 
 fn Model.tick(edit self) {
@@ -509,6 +531,7 @@ fn Model.tick(edit self) {
     if layer.leader is some(leader) and not is_playing[Int(leader)] { continue }
     layer.run += 1
     if layer.run % 25 == 0 { layer.value = max(layer.value + layer.change, 0) }
+    layer.note_shown()
   }
 }
 
@@ -520,7 +543,8 @@ fn Model.text_of(self, layer: ModelLayer) -> Text {
     }
   }
 
-  "{layer.value}"
+  tenths = layer.tenths_left()
+  if layer.shows_tenths() { "{tenths / 10}.{tenths % 10}" } else { "{layer.value}" }
 }
 
 fn Model.picture(self) -> Text { @stack.map(name => @text_of(@layers[Int(name)])).join(" ") }
@@ -541,11 +565,19 @@ const last_seconds: List<Step> = [
   :send(:shot, :start),
 ]
 
+// Nor would many take the tenths from a clock that's partway through a second.
+const last_tenths: List<Step> = [
+  :send(:game, :tenths(60)),
+  :send(:shot, :tenths(3)),
+  :wait(5),
+  :send(:shot, :tenths(none)),
+]
+
 test "through any commands and crashes, the picture is a plain model's" (steps: Steps)
     with scenarios, Graphics = FakeGraphics {} {
   set_time_limit(120s)
 
-  opening = each(List<Step>(), last_seconds)
+  opening = each(List<Step>(), last_seconds, last_seconds + last_tenths)
 
   // A task that resumes late can be in the next frame, which the model can't know.
   sim.set_max_delay(0s)
