@@ -99,7 +99,10 @@ pub fn MatchClock.reset(edit self, time: Preset?, now: Frames) {
 // did, it finishes that second in tenths, whatever the new limit.
 pub fn MatchClock.set_tenths(edit self, limit: TenthsLimit?, rate: Rate, now: Frames) {
   require @cued_at <= now
+  claim @keeps_tenths_briefly(rate) and @has_right_face(rate, now, (old self).face(rate, now))
+  claim is_not_backward(@direction, (old self).face(rate, now), @face(rate, now))
 
+  @cue(@is_running, now)  // So `tenths_until` is within a second of its time at the last cue.
   @tenths_until = @tenths_shown(rate, now).map(tenths => tenths / 10)
   @tenths_below = limit
 }
@@ -134,6 +137,10 @@ pub fn MatchClock.reading(self, rate: Rate, now: Frames) -> Reading {
 // What the clock shows: its reading, or seconds and tenths as a countdown nears its end.
 pub fn MatchClock.face(self, rate: Rate, now: Frames) -> Reading {
   require @cued_at <= now
+  claim never panics
+
+  // In either form, it shows zero on just the same frames.
+  claim (result.ticks == 0) == (@reading(rate, now).ticks == 0)
 
   tenths = @tenths_shown(rate, now) else return @reading(rate, now)
   Reading { ticks: tenths, has_minutes: false, has_tenths: true }
@@ -188,14 +195,58 @@ spec fn whole_ticks(frames: Int, rate: Rate, has_tenths: Bool) -> Int {
   if has_tenths { tenths } else { tenths / 10 }
 }
 
+// The time that's left, in tenths. It's none if the clock counts up, or has tenths of its own.
+spec fn MatchClock.in_tenths(self, rate: Rate, now: Frames) -> Reading? {
+  if @direction is :up or @preset.has_tenths { return none }
+  ticks = max(@preset.ticks * 10 - whole_ticks(@frames_run(now), rate, has_tenths: true), 0)
+  Reading { ticks, has_minutes: false, has_tenths: true }
+}
+
+// What the clock's setting for tenths asks it to show.
+pub spec fn MatchClock.asked_face(self, rate: Rate, now: Frames) -> Reading {
+  if @in_tenths(rate, now) is some(left)
+      and @tenths_below is some(limit)
+      and left.ticks < limit * 10 {
+    left
+  } else {
+    @reading(rate, now)
+  }
+}
+
+// A clock shows what's asked, unless that's more time than it showed earlier. Then it shows tenths.
+pub spec fn MatchClock.has_right_face(self, rate: Rate, now: Frames, earlier: Reading) -> Bool {
+  opaque
+  if is_not_backward(@direction, earlier, @asked_face(rate, now)) {
+    @face(rate, now) == @asked_face(rate, now)
+  } else {
+    @in_tenths(rate, now) == @face(rate, now)
+  }
+}
+
+// Tenths that outlast their setting do so for less than a second of the clock's time.
+pub spec fn MatchClock.keeps_tenths_briefly(self, rate: Rate) -> Bool {
+  seconds = @tenths_until else return true
+  @in_tenths(rate, @cued_at) is some(left) and left.ticks < (seconds + 1) * 10
+}
+
+spec fn tenths_of(reading: Reading) -> Int {
+  if reading.has_tenths { reading.ticks } else { reading.ticks * 10 }
+}
+
 pub spec fn is_not_backward(direction: Direction, earlier: Reading, later: Reading) -> Bool {
   match direction {
-    :up => later.ticks >= earlier.ticks
-    :down => later.ticks <= earlier.ticks
+    :up => tenths_of(later) >= tenths_of(earlier)
+    :down => tenths_of(later) <= tenths_of(earlier)
   }
 }
 
 pub proof fn never_counts_backward(clock: MatchClock, rate: Rate, earlier: Frames, later: Frames) {
   require clock.cued_at <= earlier <= later
   claim is_not_backward(clock.direction, clock.reading(rate, earlier), clock.reading(rate, later))
+  claim is_not_backward(clock.direction, clock.face(rate, earlier), clock.face(rate, later))
+}
+
+pub proof fn keeps_right_face(clock: MatchClock, rate: Rate, earlier: Frames, later: Frames) {
+  require clock.cued_at <= earlier <= later and clock.keeps_tenths_briefly(rate)
+  claim clock.has_right_face(rate, later, clock.face(rate, earlier))
 }

@@ -42,6 +42,10 @@ pub type Show {
       and clock.cued_at <= tie.offset + leading.frames_played(@rate, @now) <= @now
   }
 
+  claim every _, layer in @layers {
+    if layer.content is :clock(clock) { clock.keeps_tenths_briefly(@rate) }
+  }
+
 pub table Refusal  | message: LogLine {
   no_such_template | "there's no template with that name"
   no_such_layer    | "there's no layer with that name"
@@ -106,6 +110,7 @@ spec data ClockState {
   is_running: Bool,
   frames_run: Int,
   value: Reading,
+  tenths_below: TenthsLimit?,
   face: Reading,
   frames_left: Int?,
 }
@@ -120,6 +125,7 @@ spec fn Show.state_of(self, name: Text) -> ClockState? {
     is_running: clock.is_running,
     frames_run: clock.frames_run(now),
     value: clock.reading(@rate, now),
+    tenths_below: clock.tenths_below,
     face: clock.face(@rate, now),
     frames_left: clock.frames_left(@rate, now),
   }
@@ -135,6 +141,7 @@ spec fn is_carried_out(action: Action, earlier: ClockState?, later: ClockState?)
       and not new.is_running
       and new.frames_run == 0
       and new.value == preset
+      and new.tenths_below == earlier?.tenths_below
     :reset(time) => earlier is some(was)
       and later is some(new)
       and new.direction == was.direction
@@ -143,11 +150,12 @@ spec fn is_carried_out(action: Action, earlier: ClockState?, later: ClockState?)
       and new.is_running == was.is_running
       and new.frames_run == 0
       and new.value == new.preset
+      and new.tenths_below == was.tenths_below
     :start | :stop => earlier is some(was)
       and later == ClockState { ..was, is_running: action is :start }
-    :set_tenths(_) => earlier is some(was)
+    :set_tenths(limit) => earlier is some(was)
       and later is some(new)
-      and new == ClockState { ..was, face: new.face }
+      and new == ClockState { ..was, tenths_below: limit, face: new.face }
     :build(_) | :take_on | :take_off | :follow(_, _) | :unfollow => later == earlier
   }
 }
@@ -190,7 +198,19 @@ pub fn Show.advance(edit self, now: Frames) {
       @state_of(name) is some(later)
         and later.frames_run == earlier.frames_run + gain
         and clocks.is_not_backward(earlier.direction, earlier.value, later.value)
+        and clocks.is_not_backward(earlier.direction, earlier.face, later.face)
         and if gain == 0 { later == earlier }
+    }
+  }
+
+  // A clock changes its form on just the frame that its setting for tenths gives.
+  claim every name: Text {
+    if @clock_of(name) is some(clock) {
+      clock.has_right_face(@rate, @time_for(name), clock.face(@rate, (old self).time_for(name)))
+    }
+  } by {
+    if @clock_of(name) is some(clock) {
+      clocks.keeps_right_face(clock, @rate, (old self).time_for(name), @time_for(name))
     }
   }
 
@@ -226,6 +246,17 @@ pub fn Show.apply(edit self, command: Command) {
     is_carried_out(command.action, (old self).state_of(command.layer), @state_of(command.layer))
   }
 
+  // A clock shows straight away as its setting for tenths asks, unless that would put time back.
+  claim if succeeds and @clock_of(command.layer) is some(clock) {
+    now = @time_for(command.layer)
+    match command.action {
+      :set_clock(_, _) | :reset(_) => clock.face(@rate, now) == clock.asked_face(@rate, now)
+      :set_tenths(_) => (old self).state_of(command.layer) is some(was)
+        and clock.has_right_face(@rate, now, was.face)
+      else => true
+    }
+  }
+
   // Only `follow` and `unfollow` change a tie, so it outlasts a new clock.
   claim if succeeds {
     tie = @ties.by_follower.get(command.layer)
@@ -248,6 +279,9 @@ pub fn Show.apply(edit self, command: Command) {
   // Nor does it move another layer's clock, even a follower of its own.
   claim every other: Text {
     if other != command.layer { @state_of(other) == (old self).state_of(other) }
+  } by {
+    prove @time_for(other) == (old self).time_for(other)
+    prove identical(@clock_of(other), (old self).clock_of(other))
   }
 
   // Only `on` and `off` change what's on air or its order, and a repeated one changes nothing.
@@ -286,6 +320,14 @@ pub fn Show.apply(edit self, command: Command) {
     }
   }
 
+  // Only its own `clock` or `reset` puts time back on a clock's face.
+  claim every layer_name: Text {
+    if (old self).state_of(layer_name) is some(earlier) and @state_of(layer_name) is some(later) {
+      (layer_name == command.layer and command.action is :set_clock(_, _) | :reset(_))
+        or clocks.is_not_backward(earlier.direction, earlier.face, later.face)
+    }
+  }
+
   name = command.layer
   match command.action {
     :build(template) => {
@@ -320,6 +362,10 @@ fn Show.set_text(edit self, name: Str, text: Str) {
 }
 
 fn Show.set_clock(edit self, name: Str, direction: Direction, preset: Preset) {
+  claim if succeeds {
+    is_carried_out(:set_clock(direction, preset), (old self).state_of(name), @state_of(name))
+  }
+
   var clock = MatchClock(direction, preset, @time_for(name))
   edit layer = @layers.get(name) else fail Refusal.no_such_layer
   if layer.content is :clock(earlier) {
@@ -331,6 +377,14 @@ fn Show.set_clock(edit self, name: Str, direction: Direction, preset: Preset) {
 }
 
 fn Show.cue(edit self, name: Str, is_running: Bool) {
+  claim if succeeds {
+    is_carried_out(
+      if is_running { :start } else { :stop },
+      (old self).state_of(name),
+      @state_of(name),
+    )
+  }
+
   now = @time_for(name)
   edit layer = @layers.get(name) else fail Refusal.no_such_layer
   :clock(clock) = edit layer.content else fail Refusal.not_a_clock
@@ -338,6 +392,10 @@ fn Show.cue(edit self, name: Str, is_running: Bool) {
 }
 
 fn Show.reset(edit self, name: Str, time: Preset?) {
+  claim if succeeds {
+    is_carried_out(:reset(time), (old self).state_of(name), @state_of(name))
+  }
+
   now = @time_for(name)
   edit layer = @layers.get(name) else fail Refusal.no_such_layer
   :clock(clock) = edit layer.content else fail Refusal.not_a_clock
@@ -346,6 +404,10 @@ fn Show.reset(edit self, name: Str, time: Preset?) {
 }
 
 fn Show.set_tenths(edit self, name: Str, limit: TenthsLimit?) {
+  claim if succeeds {
+    is_carried_out(:set_tenths(limit), (old self).state_of(name), @state_of(name))
+  }
+
   now = @time_for(name)
   edit layer = @layers.get(name) else fail Refusal.no_such_layer
   :clock(clock) = edit layer.content else fail Refusal.not_a_clock
@@ -369,6 +431,8 @@ fn Show.retie(edit self, name: Str, take tie: Tie?) {
       and @clock_of(new.leader) is some(leading)
       and new.offset + leading.frames_played(@rate, @now) == @now
   }
+
+  claim @state_of(name) == (old self).state_of(name)
 
   own_now = @time_for(name)
   edit layer = @layers.get(name) else fail Refusal.no_such_layer
