@@ -39,7 +39,7 @@ def read_until(text):
 send("layer game game", "clock game down 0:02")
 for name in (f"p{number}" for number in range(FOLLOWERS)):
     send(f"layer {name} penalty", f"clock {name} down 24", f"follow {name} game hide", f"start {name}",
-         f"reset {name} 2:00", "stop game", "clock game down 0:02")
+         f"tenths {name} 60", f"reset {name} 2:00", "stop game", "clock game down 0:02")
 send("layer shot shot", "clock shot down 24", "follow shot game", "start shot", "layer call call",
      "on game", "on shot", "on p0", "on call", "text call ready")
 assert (row := read_until("ready")) == ["0", "24", "[0:02]", "[", "]", "[ready]"], row
@@ -54,6 +54,14 @@ assert (row := read_until("ready")) == ["50", "22", "[0:00]", "[", "]", "[ready]
 
 send("stop game", "clock game down 12:00", "text call break")
 assert (row := read_until("break")) == ["50", "22", "[12:00]", "[1:58]", "[break]"], row
+
+# The shot clock is held at 22 seconds, and a new renderer gets its tenths.
+send("tenths shot 30", "text call tenths")
+assert (row := read_until("tenths")) == ["50", "22.0", "[12:00]", "[1:58]", "[tenths]"], row
+[renderer] = renderer_processes(keeper)
+os.kill(renderer, signal.SIGKILL)
+read_until("the renderer is down")
+assert (row := read_until("tenths")) == ["50", "22.0", "[12:00]", "[1:58]", "[tenths]"], row
 
 keeper.communicate()
 assert keeper.returncode == 0, keeper.returncode
