@@ -94,6 +94,12 @@ the screen's edge. If it still has no room, it's cut and ends in `…`. NOTES.md
   `text`.
 - A follower is hidden just when it has `hide`, both count down and it needs more frames to reach zero
   than its leader. With no new command, a started follower stays hidden or stays shown.
+- A clock shows its value in the form that its `tenths` setting asks for, from the frame of the command
+  on. The one exception is where that would show more time than before, and then it shows tenths.
+- What a countdown shows never goes up, in either form, but for its own `clock` or `reset`.
+- `tenths` changes no clock's value or frames left, so none runs out, is held or is hidden on another
+  frame. Both forms show zero on the same frames. The setting outlasts every command but `tenths` and
+  `text`.
 - A clock's text reads back as its value, for any value that a clock can be set to. Which characters
   it's written in is only tested.
 
@@ -105,16 +111,16 @@ the screen's edge. If it still has no room, it's cut and ends in `…`. NOTES.md
 - Only `on` and `off` change what's on air, or its order. `on` adds a layer on top, unless it's on
   air already, and `off` leaves the others in their order.
 - The show refuses a command only if it names an unknown layer or template, builds a layer twice,
-  cues, ties or unties a layer that has no clock, sends `clock` or `text` to a running clock, sends
-  `text` to a leader or a follower, resets anything but a follower, or would make a clock both a leader
-  and a follower. It refuses all of those.
+  cues, ties, unties or sends `tenths` to a layer that has no clock, sends `clock` or `text` to a
+  running clock, sends `text` to a leader or a follower, resets anything but a follower, or would make
+  a clock both a leader and a follower. It refuses all of those.
 - A line that's mistyped or refused changes nothing in the show. Neither reading a command nor
   carrying it out can panic, and no command holds a zero byte, which C couldn't take.
 - During a match, the keeper makes none of the log or print calls that block until they're read.
 
 **The renderer**
 - The layers that are sent for a frame are those on air, in their order. Each has its template, its
-  text or its clock's reading (or an empty text if that's hidden), and the frame that the clocks
+  text or what its clock shows (or an empty text if that's hidden), and the frame that the clocks
   imply. They're worked out after any wait for the renderer to restart.
 - Whenever the renderer is asked to draw, the calls that it has accepted leave it with just those
   layers on air, in that order, with those templates, texts and frames.
@@ -135,14 +141,15 @@ renderer always gives one, that the keeper goes on drawing, or that it ever gets
 ## What's only tested
 - Splitting the input into lines and reading their words, the options, the frame rates' table, the
   messages, the exit codes and printing the pictures. One test runs the whole keeper through generated
-  commands and crashes, beside a model that ticks three layers, with their ties, a frame at a time.
+  commands and crashes, beside a model that ticks three layers, with their ties and tenths, a frame at a
+  time.
 - Noticing a crash, and coming back from it with the same templates. test/crashes.py kills the real
   renderer between calls, inside them and as it restarts, and checks the pictures that come back.
 - Noticing a hang, ending it, exiting during it, and all their time limits. In simulated time, each
   kind of call takes a generated time. test/hangs.py freezes the real renderer, and builds a copy in
   which each kind of call gets stuck, or is held up until after the layers are back.
-- That a follower comes back on air with the right time. test/followers.py runs out a leader of
-  100,000 followers while the real renderer is frozen.
+- That a follower, or a clock in tenths, comes back on air with the right time. test/followers.py runs
+  out a leader of 100,000 followers while the real renderer is frozen.
 - That a picture goes out on each frame, and that a cue is read as it arrives, including during a
   restart and over a 45-minute half in simulated time. test/stalls.py pauses the terminal, and
   leaves standard error unread.
