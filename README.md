@@ -80,43 +80,50 @@ A text that's wider than its field grows to the right, until it meets another la
 the screen's edge. If it still has no room, it's cut and ends in `…`. NOTES.md has the exact rule.
 
 ## What's proved
+A clock's *value* is its time in its own form. It *shows* that value, or tenths, or nothing if it's
+hidden.
+
 **The clocks**
-- A clock's value is its preset, plus or minus the whole seconds or tenths in the frames that it has
-  run, at the output's rate. A countdown stays at zero.
-- `start` starts a clock and `stop` stops it. A running clock that follows none gains every frame
-  that passes, and the passing of frames changes no layer, tie or stacking order.
-- A started follower gains exactly the frames that its leader runs until it shows zero, however many
-  pass at once.
-- A clock's value never goes backward from one frame to a later one, and no cue, `follow` or
-  `unfollow` makes it jump. No command takes a running clock away or turns it around, and only a
-  follower's own `reset` changes its current value.
+- A clock's value is the time that it was set to, plus or minus the whole seconds or tenths in the
+  frames that it has run, at the output's rate. A countdown stays at zero.
+- `start` starts a clock and `stop` stops it. A running clock that isn't a follower gains every frame
+  that passes. Time alone changes no layer's settings, no tie and no stacking order.
+- A started follower gains exactly the frames that its leader runs until the leader reaches zero,
+  however many frames pass at once.
+- Only a clock's own `clock` or `reset` can turn it back, in its value or in what it shows. No
+  `start`, `stop`, `follow` or `unfollow` makes it jump.
+- No command takes a running clock away or turns it around. The only one that changes a running
+  clock's value is a follower's own `reset`.
 - A stopped clock has exactly its value at the stop cue, until its own `start`, `clock`, `reset` or
   `text`.
 - A follower is hidden just when it has `hide`, both count down and it needs more frames to reach zero
   than its leader. With no new command, a started follower stays hidden or stays shown.
-- A clock shows its value in the form that its `tenths` setting asks for, from the frame of the command
-  on. The one exception is where that would show more time than before, and then it shows tenths.
-- What a countdown shows never goes up, in either form, but for its own `clock` or `reset`.
-- `tenths` changes no clock's value or frames left, so none runs out, is held or is hidden on another
-  frame. Both forms show zero on the same frames. The setting outlasts every command but `tenths` and
-  `text`.
-- A clock's text reads back as its value, for any value that a clock can be set to. Which characters
-  it's written in is only tested.
+- A clock shows the form that its `tenths` setting asks for, from the frame of the command on. The one
+  exception is where that would show more time than before, and then it shows tenths.
+- `tenths` changes no clock's value, and no frame on which a clock runs out, shows zero, is held or is
+  hidden. The setting outlasts every command but `tenths` and `text`.
+- No two times that a clock can be set to are written alike. That they're written as 12:00 or 4.9 is
+  only tested.
 
 **The commands**
-- Once a line has been read as a command, the show gets it once, on the frame that's going out.
-  Which command a line's words stand for is only tested.
+- Once a line has been read as a command, it's carried out or refused just once, on the frame that's
+  going out. Which command a line's words stand for is only tested.
 - A command does to its own layer what the table above says, and leaves the other layers alone. It
   changes no other clock's current value, even a follower's. Only `follow` and `unfollow` change a tie.
 - Only `on` and `off` change what's on air, or its order. `on` adds a layer on top, unless it's on
   air already, and `off` leaves the others in their order.
-- The show refuses a command only if it names an unknown layer or template, builds a layer twice,
-  cues, ties, unties or sends `tenths` to a layer that has no clock, sends `clock` or `text` to a
-  running clock, sends `text` to a leader or a follower, resets anything but a follower, or would make
-  a clock both a leader and a follower. It refuses all of those.
-- A line that's mistyped or refused changes nothing in the show. Neither reading a command nor
-  carrying it out can panic, and no command holds a zero byte, which C couldn't take.
-- During a match, the keeper makes none of the log or print calls that block until they're read.
+- A command that's typed correctly is refused just when it:
+  - names an unknown layer or template, or builds a layer twice
+  - starts, stops, ties, unties or sends `tenths` to a layer that has no clock
+  - sends `clock` or `text` to a running clock, or `text` to a leader or a follower
+  - resets anything but a follower
+  - would make a clock both a leader and a follower.
+- A line that's mistyped or refused changes no layer or clock. Neither reading a command nor carrying
+  it out can panic. No command gives a layer a name, a template or a text with a zero byte, which C
+  couldn't take.
+- During a match, the keeper's own code makes no log or print call that would hold up the cues until
+  it's read. This doesn't cover Stet's own message about a crash: if standard error is stalled, that
+  can hold the keeper up for about a quarter of a second.
 
 **The renderer**
 - The layers that are sent for a frame are those on air, in their order. Each has its template, its
@@ -131,8 +138,9 @@ the screen's edge. If it still has no room, it's cut and ends in `…`. NOTES.md
 
 These proofs stop at the calls into C. They take it that each call does what cg/cg.h says, that a
 renderer which has crashed refuses calls until it's reset, and that a call which has timed out does
-nothing after that reset. They say what's in a picture when there is one, but not that a working
-renderer always gives one, that the keeper goes on drawing, or that it ever gets the renderer back.
+nothing after that reset. They say which layers the renderer is given for each picture. They don't say
+how it draws them, that a working renderer always gives a picture, that the keeper goes on drawing,
+or that it ever gets the renderer back.
 
 ## What's checked as it runs
 - The system's clock never goes backward. If it did, the keeper would stop.
