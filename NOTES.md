@@ -1,12 +1,7 @@
 # Notes
 
 ## Open questions about the spec
-- **May `tenths LAYER off` make a countdown show more time?** It's meant to show straight away, but a
-  clock at 44.3 reads 0:45 in its own form, and rule 2 forbids that step. So does a second `tenths`
-  with a number that's too low to cover the clock. Rule 2 wins for now: the command is taken, and the
-  clock finishes that second in tenths, as 44.3, 44.2, 44.1, 0:44. One that's stopped or held stays at
-  44.3 until it runs on, or gets a `clock` or a `reset`. This is so off air and while hidden too, since
-  viewers may have just seen 44.3. Cutting it to 0:44 would break rule 3, and show 0 with time left.
+None.
 
 ## Rules that must always hold
 1. A running clock shows the time of the whole frames since its start cue, at the output frame rate.
@@ -35,6 +30,9 @@
 15. `tenths` never changes the frame on which a clock runs out, or on which a follower is held or
     hidden.
 16. After a crash or a hang, a clock comes back just as it would have shown on that frame without one.
+17. `tenths` never puts time back on a clock. After `off`, or a number that's too low to cover it, a
+    clock at 44.3 finishes that second in tenths. One that's stopped or held stays at 44.3 until it
+    runs on, or gets a `clock` or a `reset`. This is so off air and while hidden too.
 
 ## Other rules
 - The renderer draws on a grid of characters, which the keeper prints. There's no video output.
