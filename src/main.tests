@@ -225,6 +225,20 @@ test "a follower holds with its leader, and they change on the same frame"
   })
 }
 
+test "the next period's clock is taken though nobody stopped the last, and waits for its start"
+    with scenarios, Graphics = FakeGraphics {} {
+  with_keeper(() => {
+    keeper = start_match("", "down 0:01")
+    keeper.type_text(shot_clock)
+    _ = tasks.sleep(2s)
+    keeper.type_text("clock game down 12:00\nreset shot\n")  // Frame 50.
+    _ = tasks.sleep(2s)
+    keeper.type_text("start game\n")  // Frame 100.
+    _ = tasks.sleep(1.5s)
+    expect finish(keeper) == ["0", "1 0:01 24", "25 0:00 23", "51 12:00 24", "125 11:59 23"]
+  })
+}
+
 test "a game clock shows each tenth of its last minute, on its own frame"
     with scenarios, Graphics = FakeGraphics {} {
   with_keeper(() => {
@@ -829,6 +843,30 @@ test "tenths gives these pictures, and refuses these lines" with scenarios {
         + "tenths game off now; tenths shot 61; tenths shot 1:00; tenths shot 30 x; tenths nope 5",
       "[  45.0][  24][ 2:00][HAWKS 0]",
       [15, 16, 17, 18, 19, 20, 21, 22],
+    ),
+  ])
+}
+
+test "clock and text replace a countdown whose time is up, and no other started clock"
+    with scenarios {
+  expect_three_clocks([
+    (
+      "follow shot game hide; clock game down 0:00; start shot; start game; "
+        + "clock game down 10:00; reset shot 14; clock pen down 0:00; start pen; text pen PP",
+      "[ 10:00][  14][   PP][HAWKS 0]",
+      [],
+    ),
+    (
+      "follow shot game; clock game down 0:00; start shot; start game; text game END; "
+        + "clock shot down 14; clock pen up 0:00; start pen; clock pen down 5:00",
+      "[  0:00][  24][ 0:00][HAWKS 0]",
+      [17, 18, 21],
+    ),
+    (
+      "clock game down 0:00; start game; clock game down 10:00; clock game down 5:00; "
+        + "follow shot game; start shot; reset shot 0; reset shot 14; clock shot down 20",
+      "[  5:00][  14][ 2:00][HAWKS 0]",
+      [21],
     ),
   ])
 }

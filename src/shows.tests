@@ -51,6 +51,15 @@ test "a shot clock is reset by stopping it first" {
   expect show.at(125) == "a=13@25"
 }
 
+test "a started countdown can be replaced from the first frame that shows zero" {
+  var show = three_layers()
+  show.run(0, "clock a down 2; on a; start a")
+  (command, later) = each(("clock a down 24", "a=24@0"), ("text a END", "a=END@100"))
+  expect show.run(49, command) fails Refusal.clock_is_running
+  show.run(50, command)
+  expect show.at(100) == later
+}
+
 test "a cue for one clock leaves the other alone" {
   var show = three_layers()
   show.run(0, "clock a down 12:00; clock b down 24; on a; on b; start a")
@@ -105,6 +114,14 @@ test "a follower that runs out affects no other clock" {
   var show = tied("down 12:00")
   show.run(0, "clock c down 2:00; on c; follow c a; start c")
   expect show.at(750) == "a=11:30@750 b=0@750 c=1:30@750"
+}
+
+test "a follower that has run out takes a stopped clock, or runs on after a reset" {
+  var show = tied("up 0")
+  expect show.run(600, "text b --") fails Refusal.clock_is_tied
+  (command, later) = each(("clock b down 14", "a=25@625 b=14@0"), ("reset b", "a=25@625 b=23@25"))
+  show.run(600, command)
+  expect show.at(625) == later
 }
 
 test "a tie outlasts a new clock on either layer" {
