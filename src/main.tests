@@ -506,13 +506,15 @@ fn Model.obey(edit self, name: Name, order: Order) {
   leads = @layers.any(other => other.leader == name)
   can_lead = @layers.map(other => other.change != 0 and other.leader is none)
   edit layer = @layers[Int(name)]
+  is_replaceable = not layer.is_running or layer.is_time_up()
   match order {
     :start | :stop if layer.change != 0 => layer.is_running = order is :start
-    :count_up(value) | :count_down(value) if not layer.is_running => {
+    :count_up(value) | :count_down(value) if is_replaceable => {
       change = if order is :count_up(_) { 1 } else { -1 }
       layer = ModelLayer { ..layer, value, set_to: value, change, run: 0, last_shown: none }
+      layer.is_running = false
     }
-    :text(value) if not layer.is_running and not leads and layer.leader is none => {
+    :text(value) if is_replaceable and not leads and layer.leader is none => {
       layer = ModelLayer { value, aired: layer.aired }
     }
     :follow(leader, hides)
@@ -587,11 +589,14 @@ const last_tenths: List<Step> = [
   :send(:shot, :tenths(none)),
 ]
 
+// Nor would many go on from two countdowns that have run out, and that nobody has stopped.
+const time_up: List<Step> = [:wait(60), :wait(60)]
+
 test "through any commands and crashes, the picture is a plain model's" (steps: Steps)
     with scenarios, Graphics = FakeGraphics {} {
   set_time_limit(120s)
 
-  opening = each(List<Step>(), last_seconds, last_seconds + last_tenths)
+  opening = each(List<Step>(), last_seconds, last_seconds + last_tenths, last_seconds + time_up)
 
   // A task that resumes late can be in the next frame, which the model can't know.
   sim.set_max_delay(0s)

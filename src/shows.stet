@@ -84,13 +84,14 @@ spec fn Show.stack(self) -> List<Text> { @on_air_since.keys() }
 spec fn Show.allows(self, command: Command) -> Bool {
   is_built = @layers.has(command.layer)
   clock = @clock_of(command.layer)
+  is_live = @state_of(command.layer) is some(state) and state.is_running and not state.has_run_out()
   match command.action {
     :build(template) => not is_built and @templates.has(template)
     :set_text(_) => is_built
-      and clock?.is_running != true
+      and not is_live
       and @leader_of(command.layer) is none
       and not @has_followers(command.layer)
-    :set_clock(_, _) => is_built and clock?.is_running != true
+    :set_clock(_, _) => is_built and not is_live
     :start | :stop | :unfollow | :set_tenths(_) => clock is not none
     :follow(leader, _) => clock is not none
       and @clock_of(leader) is not none
@@ -114,6 +115,8 @@ spec data ClockState {
   face: Reading,
   frames_left: Int?,
 }
+
+spec fn ClockState.has_run_out(self) -> Bool { @direction is :down and @face.ticks == 0 }
 
 spec fn Show.state_of(self, name: Text) -> ClockState? {
   clock = @clock_of(name) else return none
@@ -309,14 +312,17 @@ pub fn Show.apply(edit self, command: Command) {
     }
   }
 
-  // No command takes a running clock away or turns it around, and only a follower's own reset makes
-  // it jump.
+  // Until it has run out, no command takes a running clock away or turns it around, and only a
+  // follower's own reset makes it jump. After that, its own `clock` or `text` may too.
   claim every layer_name: Text {
     if (old self).state_of(layer_name) is some(earlier) and earlier.is_running {
       is_reset = layer_name == command.layer and command.action is :reset(_)
-      @state_of(layer_name) is some(later)
-        and later.direction == earlier.direction
-        and (later.value == earlier.value or (is_reset and @leader_of(layer_name) is not none))
+      is_replaced =
+        layer_name == command.layer and command.action is :set_clock(_, _) | :set_text(_)
+      (is_replaced and earlier.has_run_out())
+        or (@state_of(layer_name) is some(later)
+          and later.direction == earlier.direction
+          and (later.value == earlier.value or (is_reset and @leader_of(layer_name) is not none)))
     }
   }
 
