@@ -33,20 +33,21 @@ None.
 17. `tenths` never puts time back on a clock. After `off`, or a number that's too low to cover it, a
     clock at 44.3 finishes that second in tenths. One that's stopped or held stays at 44.3 until it
     runs on, or gets a `clock` or a `reset`. This is so off air and while hidden too.
+18. Only a follower's own `reset` replaces a started clock that counts up or has time left, even one
+    that's held.
 
 ## Other rules
 - The renderer draws on a grid of characters, which the keeper prints. There's no video output.
 - A cue belongs to the output frame during which the keeper reads it, and carries no time of its own.
 - A clock's layer is at the number of frames that its clock has run. Any other layer is at the number
   of output frames since the operator put it on air.
-- `clock` may put a new clock on a layer, but not while the old one runs. A held follower counts as
-  running until its own stop cue. Only `reset` replaces a running clock, and only a follower.
 - A countdown changes its last digit once a whole second or tenth has run, so it shows 0 only when
-  time is up. It then still counts as running, until its stop cue.
+  time is up. It then takes `clock` and `text` as a stopped clock does. Otherwise it stays started, so
+  a follower that has run out runs on after a `reset`.
 - Stopping a clock keeps the part of a second that had run. A clock runs whether or not it's on air.
 - 23.976, 29.97 and 59.94 are the exact NTSC rates, so a clock keeps real time at them too.
-- `text` replaces a layer's clock, and like `clock` it's refused while that clock runs. It's also
-  refused on a leader or a follower. A clock is a leader only while it has a follower.
+- `text` replaces a layer's clock, but is refused on a leader or a follower, even at zero. A clock is
+  a leader only while it has a follower.
 - A countdown holds its followers from the first frame on which it shows zero. A held follower keeps
   its part of a second, and its animation holds. A follower that runs out affects no other clock.
 - A tie, with its `hide`, outlasts a new `clock` on either layer. A second `follow` replaces both.

@@ -51,6 +51,9 @@ One to a line, on standard input. A line that begins with `#` is a comment.
 | `tenths LAYER SECONDS` | Makes its countdown show seconds and tenths, with no minutes, while it has less than SECONDS left. That's a whole number from 1 to 60 |
 | `tenths LAYER off` | Puts its clock back in its own form |
 
+`clock` and `text` are refused on a started clock that counts up or has time left. A countdown that
+has run out needs no `stop` first, so the next period is `clock game down 12:00` and `start game`.
+
 A follower keeps its own `start` and `stop`, but only counts while its leader runs and has time left.
 So `stop game` holds the shot clock and every penalty clock. A clock can't be both a leader and a
 follower, and `text` is refused on either. A tie outlasts a new `clock`, as for the next period.
@@ -92,8 +95,8 @@ hidden.
   however many frames pass at once.
 - Only a clock's own `clock` or `reset` can turn it back, in its value or in what it shows. No
   `start`, `stop`, `follow` or `unfollow` makes it jump.
-- No command takes a running clock away or turns it around. The only one that changes a running
-  clock's value is a follower's own `reset`.
+- While a started clock counts up or has time left, no command takes it away or turns it around, and
+  the only one that changes its value is a follower's own `reset`.
 - A stopped clock has exactly its value at the stop cue, until its own `start`, `clock`, `reset` or
   `text`.
 - A follower is hidden just when it has `hide`, both count down and it needs more frames to reach zero
@@ -115,7 +118,8 @@ hidden.
 - A command that's typed correctly is refused just when it:
   - names an unknown layer or template, or builds a layer twice
   - starts, stops, ties, unties or sends `tenths` to a layer that has no clock
-  - sends `clock` or `text` to a running clock, or `text` to a leader or a follower
+  - sends `clock` or `text` to a started clock that counts up or has time left
+  - sends `text` to a leader or a follower
   - resets anything but a follower
   - would make a clock both a leader and a follower.
 - A line that's mistyped or refused changes no layer or clock. Neither reading a command nor carrying

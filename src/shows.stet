@@ -362,8 +362,8 @@ pub fn Show.apply(edit self, command: Command) {
 
 fn Show.set_text(edit self, name: Str, text: Str) {
   if @ties.is_follower(name) or @ties.is_leader(name) { fail Refusal.clock_is_tied }
+  if @has_live_clock(name) { fail Refusal.clock_is_running }
   edit layer = @layers.get(name) else fail Refusal.no_such_layer
-  if layer.content is :clock(clock) and clock.is_running { fail Refusal.clock_is_running }
   layer.content = :text(text)
 }
 
@@ -372,13 +372,10 @@ fn Show.set_clock(edit self, name: Str, direction: Direction, preset: Preset) {
     is_carried_out(:set_clock(direction, preset), (old self).state_of(name), @state_of(name))
   }
 
+  if @has_live_clock(name) { fail Refusal.clock_is_running }
   var clock = MatchClock(direction, preset, @time_for(name))
   edit layer = @layers.get(name) else fail Refusal.no_such_layer
-  if layer.content is :clock(earlier) {
-    if earlier.is_running { fail Refusal.clock_is_running }
-    clock.take_over(earlier, @rate)
-  }
-
+  if layer.content is :clock(earlier) { clock.take_over(earlier, @rate) }
   layer.content = :clock(clock)
 }
 
@@ -451,6 +448,12 @@ fn Show.find_clock(self, name: Str) -> MatchClock? {
   layer = try @layers.get(name)
   :clock(clock) = layer.content else return none
   clock
+}
+
+// A clock is live while it's started and counts up or has time left, even if its leader holds it.
+fn Show.has_live_clock(self, name: Str) -> Bool {
+  clock = @find_clock(name) else return false
+  clock.is_running and (clock.direction is :up or clock.reading(@rate, @time_for(name)).ticks > 0)
 }
 
 // The present frame, in the time that this layer's clock keeps.
