@@ -120,6 +120,74 @@ test "a score that grows under its neighbor doesn't show part of its value" {
   expect renderer.picture() == "▌MAVERICKS  … │   OTTERS 98\n\n"
 }
 
+// Draws one layer on a screen that's one row high, with `|x|` on top of it at any `neighbor`.
+fn row_of(columns: Int, art: Str, text: Str, neighbor: Int? = none) -> Text {
+  renderer = Renderer.open("""
+    screen {columns} 1
+    template row 0 0 left
+      step 1 "{art}"
+    template neighbor {neighbor else 0} 0 left
+      step 1 "|x|"
+    """)
+  expect renderer.reset() is :ok
+  renderer.air("row", "row", text)
+  if neighbor is not none { renderer.air("neighbor", "neighbor", "") }
+  renderer.picture().trim_suffix("\n")
+}
+
+test "a number in art is marked if it's cut, and other art isn't" {
+  for (text, row) in [
+    ("Mario's Pizzeria", "Mario's Pizzeria Tickets …"),
+    ("Mario's Pizzas!", "Mario's Pizzas! Tickets 555-0100"),
+    ("Mario's Pizzeria and Grill", "Mario's Pizzeria and Grill Ticke"),
+    ("Mario's Pizzeria & Grill", "Mario's Pizzeria & Grill Tickets"),
+  ] {
+    expect row_of(32, "__________ Tickets 555-0100", text) == row
+  }
+}
+
+test "a number in art is whole or gone at another layer, and if it wasn't pushed" {
+  expect row_of(14, "Lap __/200", "100", neighbor: 10) == "Lap 100/… |x|"
+  expect row_of(14, "Lap __/200", "99", neighbor: 10) == "Lap 99/200|x|"
+  expect row_of(14, "_ Call 555-0100", "A") == "A Call …"
+  expect row_of(14, "Hotline 555-0100 __", "B") == "Hotline …"
+}
+
+fn expect_cuts(cases: [(Str, Str)]) {
+  for (text, row) in cases { expect row_of(13, "_____________", text) == row }
+}
+
+test "a number isn't cut at a character that stands between its digits" {
+  expect_cuts([
+    ("Crowd of 12,500", "Crowd of …"),
+    ("Prize $1,250,000", "Prize $…"),
+    ("Call on 555-0100", "Call on …"),
+    ("Crowd of 12\u{202f}500", "Crowd of …"),
+    ("Final 102–99 OT", "Final 102–99…"),
+    ("Finals: 102–99", "Finals: …"),
+  ])
+}
+
+test "a number in other digits isn't cut" {
+  expect_cuts([
+    ("Crowd of １２５００", "Crowd of …"),
+    ("Crowd of ١٢٥٠٠", "Crowd of …"),
+    ("Crowd of ١٢٬٥٠٠", "Crowd of …"),
+    ("Crowd of १२५००", "Crowd of …"),
+    ("Crowd of １２５０", "Crowd of １２５０"),
+  ])
+}
+
+test "a cut takes nothing more than the number that it falls inside" {
+  expect_cuts([
+    ("WARRIORS 102 BONUS", "WARRIORS 102…"),
+    ("WARRIORS 1020 X", "WARRIORS …"),
+    ("Crowd of 12 500", "Crowd of 12 …"),
+    ("Attendance 9, a record", "Attendance 9…"),
+    ("TIMBERWOLVES 102", "TIMBERWOLVES…"),
+  ])
+}
+
 type Alignment = left | center | right
 type Column = Int where 0 <= it <= 11
 type Width = Int where 1 <= it <= 8
