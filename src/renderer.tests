@@ -1,5 +1,6 @@
 // These tests call the real C library.
 
+import unicode
 import ./readings { Reading }
 
 const basketball: Str = embed "../examples/basketball.cg"
@@ -120,18 +121,29 @@ test "a score that grows under its neighbor doesn't show part of its value" {
   expect renderer.picture() == "▌MAVERICKS  … │   OTTERS 98\n\n"
 }
 
-// Draws one layer on a screen that's one row high, with `|x|` on top of it at any `neighbor`.
-fn row_of(columns: Int, art: Str, text: Str, neighbor: Int? = none) -> Text {
+// Draws one layer on a screen that's one row high, with `|x|` at any `neighbor`. Under its own
+// cells are `#`s, which it should hide.
+fn row_of(
+  columns: Int,
+  art: Str,
+  text: Str,
+  neighbor: Int? = none,
+  is_on_top: Bool = false,
+) -> Text {
   renderer = Renderer.open("""
     screen {columns} 1
+    template under 0 0 left
+      step 1 "{"#".repeat(art.char_count())}"
     template row 0 0 left
       step 1 "{art}"
     template neighbor {neighbor else 0} 0 left
       step 1 "|x|"
     """)
   expect renderer.reset() is :ok
+  renderer.air("under", "under", "")
   renderer.air("row", "row", text)
   if neighbor is not none { renderer.air("neighbor", "neighbor", "") }
+  if is_on_top { expect renderer.take_on("row") is :ok }
   renderer.picture().trim_suffix("\n")
 }
 
@@ -186,6 +198,114 @@ test "a cut takes nothing more than the number that it falls inside" {
     ("Attendance 9, a record", "Attendance 9…"),
     ("TIMBERWOLVES 102", "TIMBERWOLVES…"),
   ])
+}
+
+fn all_digits() -> List<Char> {
+  ranges = unicode.category_ranges("Nd") else panic("it's a category")
+  ranges.chunks(2)
+    .list()
+    .flat_map(range => List.filled_by(range[1] + 1 - range[0], at => char_at(range[0] + at)))
+}
+
+fn char_at(code: Int) -> Char { Char.of(u32(code)) else panic("it's a code point") }
+
+test "each of Unicode's decimal digits makes a number, and what's next to them doesn't" {
+  renderer = Renderer.open("screen 3 1\ntemplate row 0 0 left\nstep 1 \"___\"")
+  expect renderer.reset() is :ok
+  renderer.air("row", "row", "")
+  near_digits = all_digits().flat_map(digit => [-1, 0, 1].map(by => char_at(Int(digit) + by)))
+  for character in Set.of(near_digits + "²½Ⅷ〇五".char_list()) {
+    text = "{character}".repeat(4)
+    row = if unicode.is_digit(character) { "…" } else { "{character}{character}…" }
+    expect renderer.set_text("row", text) is :ok and renderer.picture() == "{row}\n"
+  }
+}
+
+type Place = lead | text | tail
+type Joiner = Char where it is not ' ' | '_' and not it.is_unsafe_to_print()
+type Groups = List<u16> where 1 <= it.size <= 3
+
+test "running out of room never leaves part of a number, whatever it's made of" (
+  groups: Groups,
+  joiner: Joiner,
+) {
+  digits = all_digits()
+  number =
+    groups.map(group => "{digits[group % digits.size]}".repeat(1 + group % 3)).join("{joiner}")
+  (art, text) = match each(Place.all) {
+    :lead => ("a{number}b_", "Tip-off")
+    :text => ("a_b", "to {number}!")
+    :tail => ("_a{number}b", "Tip-off")
+  }
+
+  for columns in 1..=art.char_count() + text.char_count() {
+    row = row_of(columns, art, text)
+    expect row.contains(number) or not row.chars.any(unicode.is_digit)
+    if columns == art.char_count() + text.char_count() { expect row.contains(number) }
+  }
+}
+
+table Glyph | character: Char {
+  ascii     | '7'
+  arabic    | '٥'
+  bold      | '𝟗'
+  space     | ' '
+  comma     | ','
+  no_break  | '\u{202f}'
+}
+
+type Glyphs = List<Glyph> where it.size <= 7
+
+fn spelled(glyphs: [Glyph]) -> Text { glyphs.map(glyph => "{glyph.character}").join("") }
+
+fn is_in_number(glyphs: [Glyph], at: Int) -> Bool {
+  is_digit = glyphs.map(glyph => unicode.is_digit(glyph.character))
+  is_between = is_digit.get(at - 1) == true and is_digit.get(at + 1) == true
+  is_digit.get(at) == true or (is_between and glyphs[at] is not :space)
+}
+
+// Moves a cut back to the start of any number that it falls inside.
+fn moved_cut(glyphs: [Glyph], cut: Int) -> Int {
+  var at = cut
+  while is_in_number(glyphs, at - 1) and is_in_number(glyphs, at) { at -= 1 }
+  at
+}
+
+fn modeled_art(art: [Glyph], room: Int) -> Text {
+  if art.size <= room { return spelled(art) }
+  cut = moved_cut(art, room)
+  (spelled(art[..cut]) + if cut < room { "…" } else { "" }).pad_end(room)
+}
+
+fn modeled_text(text: [Glyph], width: Int, room: Int) -> Text {
+  if room == 0 { return "" }
+  shown = if text.size <= room {
+    spelled(text)
+  } else {
+    spelled(text[..moved_cut(text, room - 1)]) + "…"
+  }
+
+  shown.pad_end(min(width, room))
+}
+
+test "a text and its art are cut just where a plain model cuts them" (
+  lead: Glyphs,
+  width: Width,
+  text: Glyphs,
+  tail: Glyphs,
+  is_on_top: Bool,
+) {
+  art = spelled(lead) + "_".repeat(width) + spelled(tail)
+  for end in 1..=lead.size + max(width, text.size) + tail.size {
+    var row = modeled_art(lead, end)
+    row += modeled_text(text, width, end - row.char_count())
+    row += modeled_art(tail, end - row.char_count())
+    expect row_of(end, art, spelled(text)) == row.trim_end()
+    if end >= art.char_count() {
+      expect row_of(end + 3, art, spelled(text), neighbor: end, is_on_top)
+        == "{row.pad_end(end)}|x|"
+    }
+  }
 }
 
 type Alignment = left | center | right
