@@ -35,6 +35,7 @@ None.
     runs on, or gets a `clock` or a `reset`. This is so off air and while hidden too.
 18. Only a follower's own `reset` replaces a started clock that counts up or has time left, even one
     that's held.
+19. Running out of room never leaves part of a number on air, in a text, a clock or art.
 
 ## Other rules
 - The renderer draws on a grid of characters, which the keeper prints. There's no video output.
@@ -70,8 +71,10 @@ None.
   also stops at a higher layer, and at the screen's edge.
 - If overlapping templates end in the same cell and both texts grow, the higher layer gets the free
   cells. So rule 9 protects a layer's own cells, and not what it has grown into.
-- Pushed art with no room is dropped. Text with no room is cut and ends in `…`, and is whole again
-  once there's room. A number is never cut in two, so one with no room shows as `…`.
+- Art with no room is dropped, pushed or not. Text with no room is cut and ends in `…`. Both are
+  whole again once there's room. If a number in art gives way to `…`, blanks fill its other cells.
+- Art doesn't stop at a higher layer that overlaps its own cells, but goes under it. So a long text
+  can push a number under that layer, which then hides part of it with no mark.
 - A field that runs off the screen ends at the edge, and its text is aligned in what's left.
 - Each Unicode code point takes one cell, so wide characters and separate accents shift their row.
 - A layer's blanks hide what's below them.

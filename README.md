@@ -82,6 +82,16 @@ A template file is UTF-8, and `#` begins a comment line. examples/basketball.cg 
 A text that's wider than its field grows to the right, until it meets another layer that's on air or
 the screen's edge. If it still has no room, it's cut and ends in `…`. NOTES.md has the exact rule.
 
+**A cut never leaves part of a number,** in a text, a clock or art. `…` stands in place of all of it,
+and nothing else goes: `Crowd of …`, but `WARRIORS 102…`. Art that's cut outside a number gets no mark.
+
+A *number* is a run of decimal digits, in any script of Unicode 17, along with any single character but
+a plain space that stands between two of them. So `12,500`, `555-0100` and `102–99` are one each, and
+`12 500` is two. The text, and the art on each side of it, are read apart.
+
+**A higher layer may still hide part of a number that lies under it,** with no mark, as the example's
+alert can on the sponsor's line.
+
 ## What's proved
 A clock's *value* is its time in its own form. It *shows* that value, or tenths, or nothing if it's
 hidden.
@@ -166,6 +176,7 @@ or that it ever gets the renderer back.
   restart and over a 45-minute half in simulated time. test/stalls.py pauses the terminal, and
   leaves standard error unread.
 - All of the C code, and so how much of a layer's text can be seen. Generated runs of calls compare
-  it with a model of what the proofs assume, and check that a number with no room isn't cut in two.
-  Generated stacks of layers check that a long text covers no more of another layer, and compare the
-  room that it gets with a model's.
+  it with a model of what the proofs assume. Generated stacks of layers check that a long text covers
+  no more of another layer, and compare the room that it gets with a model's.
+- That a cut leaves no part of a number, and takes nothing more. Generated texts and art are cut at
+  every width and compared with a model, and each of Unicode's digits is tried.

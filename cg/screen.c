@@ -94,20 +94,16 @@ typedef struct {
   cg_cell *next, *end;
 } cg_pen;
 
-static size_t character_size(const char *character) {
-  size_t size = 1;
-  while ((character[size] & 0xc0) == 0x80) size++;
-  return size;
-}
+static const char CUT_MARK[] = "…";
 
 static size_t character_count(const char *text, size_t size) {
   size_t count = 0;
-  for (size_t at = 0; at < size; at += character_size(text + at)) count++;
+  for (size_t at = 0; at < size; at += cg_character_size(text + at)) count++;
   return count;
 }
 
 static void put_text(cg_pen *pen, const char *text, size_t size) {
-  for (size_t at = 0; at < size && pen->next < pen->end; at += character_size(text + at)) {
+  for (size_t at = 0; at < size && pen->next < pen->end; at += cg_character_size(text + at)) {
     if (!*pen->next) *pen->next = text + at;
     pen->next++;
   }
@@ -124,18 +120,18 @@ static const char *art_at(const cg_template *template, uint64_t frame) {
   return step->art;
 }
 
-/* Returns the size of the text's first `count` characters, less any number that they end in. */
-static size_t size_before_cut(const char *text, size_t count) {
-  size_t size = 0;
-  for (; count > 0; count--) size += character_size(text + size);
-  while (size > 0 && strchr("0123456789:.", text[size - 1])) size--;
-  return size;
+/* Art with no room is dropped. A cut outside a number fills the room, and so leaves none for a mark. */
+static void put_art(cg_pen *pen, const char *art, size_t size) {
+  size_t kept = cg_size_before_cut(art, size, (size_t)(pen->end - pen->next));
+  put_text(pen, art, kept);
+  if (kept == size) return;
+  put_text(pen, CUT_MARK, strlen(CUT_MARK));
+  put_blanks(pen, (size_t)(pen->end - pen->next));
 }
 
 /* The field grows to fit its text, as far as the pen's end or a layer above. Text that still doesn't
  * fit is marked as cut, never inside a number, since part of a score or a clock would be wrong. */
 static void put_field(cg_pen *pen, size_t width, cg_alignment alignment, const char *text) {
-  static const char cut_mark[] = "…";
   size_t to_end = (size_t)(pen->end - pen->next);
   if (to_end == 0) return;
   if (width > to_end) width = to_end;
@@ -144,32 +140,32 @@ static void put_field(cg_pen *pen, size_t width, cg_alignment alignment, const c
 
   size_t size = strlen(text);
   bool is_cut = character_count(text, size) > room;
-  if (is_cut) size = size_before_cut(text, room - 1);
+  if (is_cut) size = cg_size_before_cut(text, size, room - 1);
 
   size_t needed = character_count(text, size) + is_cut;
   size_t spare = width > needed ? width - needed : 0;
   size_t before = alignment == CG_LEFT ? 0 : alignment == CG_CENTER ? spare / 2 : spare;
   put_blanks(pen, before);
   put_text(pen, text, size);
-  if (is_cut) put_text(pen, cut_mark, strlen(cut_mark));
+  if (is_cut) put_text(pen, CUT_MARK, strlen(CUT_MARK));
   put_blanks(pen, spare - before);
 }
 
 static void put_layer(cg_pen *pen, const cg_layer *layer) {
   const char *art = art_at(layer->template, layer->frame);
   const char *field = art + strcspn(art, "_");
-  put_text(pen, art, (size_t)(field - art));
+  put_art(pen, art, (size_t)(field - art));
   if (!*field) return;
 
   size_t width = strspn(field, "_");
   put_field(pen, width, layer->template->alignment, layer->text);
-  put_text(pen, field + width, strlen(field + width));
+  put_art(pen, field + width, strlen(field + width));
 }
 
 static void write_row(const cg_cell *cells, size_t count, FILE *output) {
   while (count > 0 && (!cells[count - 1] || *cells[count - 1] == ' ')) count--;
   for (size_t i = 0; i < count; i++) {
-    if (cells[i]) fwrite(cells[i], 1, character_size(cells[i]), output);
+    if (cells[i]) fwrite(cells[i], 1, cg_character_size(cells[i]), output);
     else putc(' ', output);
   }
   putc('\n', output);

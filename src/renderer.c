@@ -1,6 +1,6 @@
 // The glue between renderer.stet and the library in cg/.
 // files: cg
-// cc: -Icg cg/templates.c cg/screen.c
+// cc: -Icg cg/templates.c cg/screen.c cg/numbers.c
 #include <pthread.h>
 #include <signal.h>
 #include <stdlib.h>
