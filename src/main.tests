@@ -373,6 +373,17 @@ test "a restart that ends soon after the input does still gets its last picture"
   })
 }
 
+test "a crash that's first noticed on the last frame still gets its last picture"
+    with scenarios, Graphics = FakeGraphics {} {
+  with_keeper(() => {
+    keeper = start_match("", "down 24")
+    _ = tasks.sleep(400ms)
+    Graphics.has_crashed = true  // Frame 10.
+    keeper.type_text("layer home sponsor\ntext home FINAL 99\non home\n")
+    expect finish(keeper)[2..] == ["11: the renderer is down", "12 24 FINAL 99"]
+  })
+}
+
 test "a half with nine crashes shows each second once, on its own frame"
     with scenarios, Graphics = FakeGraphics {} {
   set_time_limit(120s)

@@ -62,7 +62,8 @@ class Match:
         self.keeper = subprocess.Popen(
             [program, file.name], stdin=subprocess.PIPE, stdout=subprocess.PIPE, text=True)
         self.frames = queue.Queue()
-        threading.Thread(target=self.read_frames, daemon=True).start()
+        self.reader = threading.Thread(target=self.read_frames, daemon=True)
+        self.reader.start()
 
     def __enter__(self):
         return self
@@ -137,6 +138,22 @@ class Match:
         assert self.keeper.wait(15) == code, self.keeper.returncode
         time.sleep(0.5)
         assert not any(os.path.exists(f"/proc/{process}/exe") for process in renderers), "a renderer is left"
+
+    def await_fresh_frame(self):
+        """Returns just after a picture, so that what's done next all falls within one frame."""
+        while not self.frames.empty():
+            self.next_frame()
+        self.next_frame()
+
+    def end_with(self, *commands):
+        self.send(*commands, "text fault FINAL 99")
+        self.keeper.stdin.close()
+
+    def expect_last_picture(self, stack):
+        assert self.keeper.wait(15) == 0, self.keeper.returncode
+        self.reader.join()
+        frames = list(self.frames.queue)
+        assert [frame.rows and frame.rows[2:] for frame in frames[-2:]] == [None, ["FINAL 99", stack]], frames
 
 
 def check_hang(fault):
@@ -217,12 +234,47 @@ def check_frozen(release):
         match.expect_exit(1 if is_mistyped else 0)
 
 
+def check_killed_at_end():
+    with Match(os.environ["PROGRAM"]) as match:
+        match.start()
+        [renderer] = renderer_processes(match.keeper)
+        match.await_fresh_frame()
+        os.kill(renderer, signal.SIGKILL)
+        match.end_with()
+        match.expect_last_picture("abb")
+
+
+def check_frozen_at_end(release):
+    with Match(os.environ["PROGRAM"]) as match:
+        match.start()
+        [renderer] = renderer_processes(match.keeper)
+        match.await_fresh_frame()
+        os.kill(renderer, signal.SIGSTOP)
+        match.end_with()
+        time.sleep(4)
+        assert match.keeper.poll() is None, "the keeper didn't wait"
+        os.kill(renderer, release)
+        match.expect_last_picture("abb")
+
+
+def check_stuck_at_end():
+    with Match(FAULTY) as match:
+        match.start()
+        match.send("text fault !stuck take_off")
+        while match.next_frame().rows[2] != "!stuck take_off":
+            pass
+        match.end_with("off b")
+        match.expect_last_picture("aa")
+
+
 signal.alarm(200)  # Each keeper ends when its input does.
 FAULTY = build_with_faults()
 CALLS = ["take_off", "build", "set_text", "set_frame", "take_on", "draw"]
 CHECKS = [
     (check_frozen, signal.SIGCONT), (check_frozen, signal.SIGKILL), (check_slow_load,), (check_slow_calls,),
     (check_stuck_again,), (check_stuck_first_reset,), (check_late_first_reset,),
+    (check_killed_at_end,), (check_stuck_at_end,),
+    (check_frozen_at_end, signal.SIGCONT), (check_frozen_at_end, signal.SIGKILL),
     *((check_hang, f"{kind} {call}") for call in CALLS for kind in ["stuck", "late"])]
 with concurrent.futures.ThreadPoolExecutor(4) as pool:
     runs = [pool.submit(*check) for check in CHECKS]
