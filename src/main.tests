@@ -17,6 +17,10 @@ const templates = """
 
 type Call = take_off | build | set_text | set_frame | take_on | draw
 
+// What each new renderer does until an outage is over.
+type Trouble = loads_slowly | wont_start | crashes_again | hangs_again
+data Outage { trouble: Trouble, until: MonotonicTime }
+
 // Its picture is the texts that are on air, from the bottom up.
 shared type FakeGraphics {
   texts: Map<Text, Text> = Map(),
@@ -25,6 +29,7 @@ shared type FakeGraphics {
   has_crashed: Bool = false,
   restart_ms: Int = 0,
   next_delays_ms: Map<Call, Int> = Map(),
+  outage: Outage? = none,
 }
 
 fn FakeGraphics.delay(edit self, call: Call) {
@@ -36,7 +41,16 @@ FakeGraphics is Graphics {
 
   fn reset(edit self, _: Renderer) -> Renderer.reset {
     Sim.delay(@restart_ms)
-    self = FakeGraphics {}
+    self = FakeGraphics { outage: @outage }
+    if @outage is some(outage) and Clock.monotonic() < outage.until {
+      match outage.trouble {
+        :loads_slowly => Sim.delay((outage.until - Clock.monotonic()).ms())
+        :wont_start => return :failed(:needs_reset)
+        :crashes_again => @has_crashed = true
+        :hangs_again => @next_delays_ms[:draw] = 3_600_000
+      }
+    }
+
     :ok
   }
 
@@ -381,6 +395,48 @@ test "a crash that's first noticed on the last frame still gets its last picture
     Graphics.has_crashed = true  // Frame 10.
     keeper.type_text("layer home sponsor\ntext home FINAL 99\non home\n")
     expect finish(keeper)[2..] == ["11: the renderer is down", "12 24 FINAL 99"]
+  })
+}
+
+// The renderer crashes, or hangs in a call, `lead_ms` before the input ends.
+test "the match ends on its last commands if the renderer is back in time, and else within 15 seconds" (
+  hung_call: Call?,
+  trouble: Trouble,
+  drawn_ms: Millis,
+) with scenarios, Graphics = FakeGraphics {} {
+  set_time_limit(120s)
+
+  // A renderer that hangs again takes a second more to replace.
+  latest = if trouble is :hangs_again { 8.9s } else { 9.9s }
+  (lead_ms, back_after) = (each(0, drawn_ms), each(1ms * drawn_ms, latest, 1h))
+
+  // A task that resumes late would blur the times.
+  sim.set_max_delay(0s)
+  with_keeper(() => {
+    keeper = start_match("", "down 24")
+    keeper.type_text("stop game\nlayer home sponsor\ntext home HAWKS 97\non home\n")
+    _ = tasks.sleep(400ms)
+    Graphics.outage = Outage { trouble, until: Clock.monotonic() + 1ms * lead_ms + back_after }
+    if hung_call is some(call) {
+      Graphics.next_delays_ms[call] = 3_600_000
+    } else {
+      Graphics.has_crashed = true
+    }
+
+    keeper.type_text("off game\non game\n")  // This makes every kind of call.
+    _ = tasks.sleep(1ms * lead_ms)
+    keeper.type_text("text home FINAL 99\n")
+    keeper.close_input()
+    closed_at = Clock.monotonic()
+    expect keeper.wait_for_exit(15s) == 0
+    waited = Clock.monotonic() - closed_at
+
+    expect keeper.stdout().count(": the renderer is down\n") == 1
+    if back_after <= latest {
+      expect keeper.stdout().ends_with("\nFINAL 99 24\n") and waited < back_after + 1.2s
+    } else {
+      expect keeper.stdout().ends_with(": the renderer is down\n") and waited >= 10s
+    }
   })
 }
 
