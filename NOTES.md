@@ -36,6 +36,8 @@ None.
 18. Only a follower's own `reset` replaces a started clock that counts up or has time left, even one
     that's held.
 19. Running out of room never leaves part of a number on air, in a text, a clock or art.
+20. If the renderer comes back in time, the match ends on a picture that shows every command that was
+    taken.
 
 ## Other rules
 - The renderer draws on a grid of characters, which the keeper prints. There's no video output.
@@ -89,7 +91,9 @@ None.
   hold a picture for longer than a hang may.
 - A hang in the very first load of the templates isn't reported, since it can't be told from a slow
   load. The keeper waits in silence, even if its input ends.
-- When standard input ends, the match ends: the keeper draws one more frame and exits. It waits up to
-  10 seconds for a renderer that's down to come back for that frame, and exits within 15 in any hang.
+- When standard input ends, the match ends: the keeper draws one more picture and exits. If the renderer
+  is down, or goes down on that frame, it's tried for up to 10 seconds, from the input's end or from the
+  report, whichever is later. The keeper exits within 15 in any crash or hang. Time spent on slow output,
+  or on slow calls that are each answered, comes on top of that.
 - The exit code doesn't say if the renderer was down. The keeper saves nothing, so a match doesn't
   outlive its process.

@@ -32,7 +32,8 @@ more. Commands and cues are taken as usual meanwhile.
 - **If its process is frozen from outside, as by SIGSTOP, the keeper can't end it.** It stays down
   until someone thaws or kills it, and then every layer comes back. One that's stuck while it loads
   the templates has to be killed too, and before the match begins that isn't reported.
-- If the input ends during a hang in a match, the keeper exits within 15 seconds, with its usual code.
+- If the input ends during a hang or a crash in a match, even one on the last frame, the keeper waits up
+  to 10 seconds to draw its last picture. It exits within 15 seconds, with its usual code.
 
 ## Commands
 One to a line, on standard input. A line that begins with `#` is a comment.
@@ -170,6 +171,8 @@ or that it ever gets the renderer back.
 - Noticing a hang, ending it, exiting during it, and all their time limits. In simulated time, each
   kind of call takes a generated time. test/hangs.py freezes the real renderer, and builds a copy in
   which each kind of call gets stuck, or is held up until after the layers are back.
+- That the match ends on a picture of its last commands. Generated outages begin on or before the last
+  frame, in simulated time, and test/hangs.py kills, freezes and hangs the real renderer on that frame.
 - That a follower, or a clock in tenths, comes back on air with the right time. test/followers.py runs
   out a leader of 100,000 followers while the real renderer is frozen.
 - That a picture goes out on each frame, and that a cue is read as it arrives, including during a

@@ -11,12 +11,12 @@ import ./reports { Backlog }
 import ./shows { LayerState, Show }
 
 // What the tasks share. No method waits, so the show's frames never go backward.
-type Desk { show: Show, began: MonotonicTime, is_closed: Bool = false }
+type Desk { show: Show, began: MonotonicTime, closed_at: MonotonicTime? = none }
 
 type Snapshot { frame: Frames, layers: List<LayerState>, is_last: Bool }
   claim @layers.all_distinct(layer => layer.name)
 
-shared port Live = Desk { obey, close, has_closed, snapshot }
+shared port Live = Desk { obey, close, has_closed, last_wait_left, snapshot }
 
 const closing = tasks.Notify.new()
 
@@ -25,7 +25,7 @@ const closing = tasks.Notify.new()
 const last_restart_limit = 10s
 
 fn Desk.catch_up(edit self) {
-  claim @show.is_same_but_later(old @show) and @began == old @began and @is_closed == old @is_closed
+  claim @show.is_same_but_later(old @show) and @began == old @began and @closed_at == old @closed_at
   claim last Clock.monotonic returned time and @show.now == @show.rate.frame_at(time - @began)
 
   @show.advance(@show.rate.frame_at(Clock.monotonic() - @began))
@@ -33,7 +33,7 @@ fn Desk.catch_up(edit self) {
 
 // Returns the reason if the line is refused.
 fn Desk.obey(edit self, line: [u8]) -> LogLine? {
-  claim @began == old @began and @is_closed == old @is_closed
+  claim @began == old @began and @closed_at == old @closed_at
 
   // A command is carried out once, as it was read, on the frame that's going out.
   claim Show.apply.calls.size == if commands.parse(line) returns some(_) { 1 } else { 0 }
@@ -58,11 +58,18 @@ fn Desk.obey(edit self, line: [u8]) -> LogLine? {
 }
 
 fn Desk.close(edit self) {
-  @is_closed = true
+  @closed_at = Clock.monotonic()
   closing.wake_all()
 }
 
-fn Desk.has_closed(self) -> Bool { @is_closed }
+fn Desk.has_closed(self) -> Bool { @closed_at is not none }
+
+// The wait runs from the input's end, or from the report that the renderer is down if that's later.
+// It's one wait, however many restarts fail during it.
+fn Desk.last_wait_left(self, reported_at: MonotonicTime) -> Duration {
+  closed_at = @closed_at else panic("only the last picture has this wait")
+  max(closed_at, reported_at) + last_restart_limit - Clock.monotonic()
+}
 
 fn Desk.snapshot(edit self) -> Snapshot {
   claim @show.is_same_but_later(old @show) and @began == old @began
@@ -70,7 +77,7 @@ fn Desk.snapshot(edit self) -> Snapshot {
   claim result.frame == @show.now and result.layers == @show.on_air()
 
   @catch_up()
-  Snapshot { frame: @show.now, layers: @show.on_air(), is_last: @is_closed }
+  Snapshot { frame: @show.now, layers: @show.on_air(), is_last: @has_closed() }
 }
 
 // Runs until standard input ends, and returns the number of lines that were refused.
@@ -119,8 +126,10 @@ fn take_commands() -> Int {
   refused
 }
 
-fn wait_out_last_restart() {
-  if closing.wait_until(forever, () => Live.has_closed()) { _ = tasks.sleep(last_restart_limit) }
+fn wait_out_last_restart(reported_at: MonotonicTime) {
+  if closing.wait_until(forever, () => Live.has_closed()) {
+    _ = tasks.sleep(Live.last_wait_left(reported_at))
+  }
 }
 
 type Output = picture(Text) | down
@@ -139,11 +148,11 @@ fn draw_frames(renderer: Renderer, rate: Rate, began: MonotonicTime) {
   // One Playout lasts the whole match, since a new one would reset a renderer that's working.
   claim Playout.new.calls.size <= 1
 
-  var playout = Playout(), printed: Output? = none
+  var playout = Playout(), printed: Output? = none, printed_at = began
   loop {
     // Loading the templates may take any time, but only once the operator knows that it's down.
     if printed == :down {
-      tasks.cancel_when(() => playout.recover(renderer), wait_out_last_restart)
+      tasks.cancel_when(() => playout.recover(renderer), () => wait_out_last_restart(printed_at))
     } else {
       tasks.limit_waits(answer_limit, () => playout.recover(renderer))
     }
@@ -157,9 +166,10 @@ fn draw_frames(renderer: Renderer, rate: Rate, began: MonotonicTime) {
       })
 
       printed = output
+      printed_at = Clock.monotonic()
     }
 
-    if is_last { return }
+    if is_last and (printed != :down or Live.last_wait_left(printed_at) <= 0s) { return }
     next_frame = began + rate.start_of(frame + 1)
     if tasks.sleep(next_frame - Clock.monotonic()) is not :woke { return }
   }
