@@ -2,7 +2,8 @@
 #include <stdbool.h>
 #include "internal.h"
 
-/* Unicode 17's decimal digits (category Nd) come in runs of ten, which begin at these code points. */
+/* Unicode 17's decimal digits (category Nd) come in runs of ten, which begin at these code points.
+ * They have to be in order. */
 static const uint32_t ZEROS[] = {
   0x0030, 0x0660, 0x06f0, 0x07c0, 0x0966, 0x09e6, 0x0a66, 0x0ae6, 0x0b66, 0x0be6, 0x0c66, 0x0ce6,
   0x0d66, 0x0de6, 0x0e50, 0x0ed0, 0x0f20, 0x1040, 0x1090, 0x17e0, 0x1810, 0x1946, 0x19d0, 0x1a80,
@@ -21,11 +22,14 @@ static uint32_t code_point(const char *character) {
   return code;
 }
 
+static int compare_with_run(const void *code, const void *zero) {
+  uint32_t wanted = *(const uint32_t *)code, first = *(const uint32_t *)zero;
+  return wanted < first ? -1 : wanted >= first + 10;
+}
+
 static bool is_digit(const char *character) {
   uint32_t code = code_point(character);
-  for (size_t i = 0; i < sizeof ZEROS / sizeof *ZEROS && ZEROS[i] <= code; i++)
-    if (code < ZEROS[i] + 10) return true;
-  return false;
+  return bsearch(&code, ZEROS, sizeof ZEROS / sizeof *ZEROS, sizeof *ZEROS, compare_with_run) != NULL;
 }
 
 static const char *previous(const char *text, const char *character) {
