@@ -1,12 +1,8 @@
-// These tests run main in simulated time. A call of the C library would add its real time to that,
-// so those that count frames draw with a fake.
+// Runs main in simulated time. This file has the helpers for that, and the tests of refusals and
+// exit codes. The other tests of the whole keeper are in scenes/, by subject.
 
-import sim
 import tasks
 import server/scenarios { CommandResult, HostProcess, run_command, start_command }
-import ./frames { Frames }
-import ./renderer { Graphics }
-import ./scenes/fakes { Call, FakeGraphics, Outage, Trouble }
 
 const templates = """
   screen 20 1
@@ -63,407 +59,15 @@ pub fn start_match(options: Str, clock: Str) -> HostProcess {
   keeper
 }
 
+// Ties a started shot clock to the game clock.
+pub const shot_clock =
+  "layer shot clock\nclock shot down 24\non shot\nfollow shot game\nstart shot\n"
+
 // Returns each frame's number and picture on one line.
 pub fn finish(keeper: HostProcess) -> List<Text> {
   keeper.close_input()
   expect keeper.wait_for_exit(1s) == 0
   keeper.stdout().split_text("frame ").list()[1..].map(frame => frame.words().list().join(" "))
-}
-
-test "a clock changes on the frames that the rate implies"
-    with scenarios, Graphics = FakeGraphics {} {
-  (rate, frames) = each(("25", ["25", "50"]), ("29.97", ["30", "60"]), ("50", ["50", "100"]))
-  with_keeper(() => {
-    keeper = start_match("--rate {rate}", "down 12:00")
-    _ = tasks.sleep(2.5s)
-    expect finish(keeper) == ["0", "1 12:00", "{frames[0]} 11:59", "{frames[1]} 11:58"]
-  })
-}
-
-test "a stopped clock holds its value, and goes on from there"
-    with scenarios, Graphics = FakeGraphics {} {
-  with_keeper(() => {
-    keeper = start_match("", "up 44:59")
-    _ = tasks.sleep(1.6s)
-    keeper.type_text("stop game\n")  // Frame 40.
-    _ = tasks.sleep(10s)
-    keeper.type_text("start game\n")  // Frame 290.
-    _ = tasks.sleep(1s)
-    expect finish(keeper) == ["0", "1 44:59", "25 45:00", "300 45:01"]
-  })
-}
-
-test "after a restart, each layer is back at the frame that the clocks imply"
-    with scenarios, Graphics = FakeGraphics {} {
-  with_keeper(() => {
-    keeper = start_match("", "down 24")
-    _ = tasks.sleep(400ms)
-    keeper.type_text("layer ad sponsor\ntext ad Acme\non ad\n")  // Frame 10.
-    _ = tasks.sleep(1.52s)
-    Graphics.has_crashed = true  // Frame 48.
-    _ = tasks.sleep(200ms)
-    expect finish(keeper)[3..] == ["25 23 Acme", "49: the renderer is down", "50 22 Acme"]
-    expect Renderer.take_on.calls.map(call => call.args.layer) == ["game", "ad", "game", "ad"]
-    expect before Renderer.take_on(layer: name) {
-      Renderer.reset.calls.size == 1
-        or last Renderer.set_frame(_, name, if name == "game" { 50 } else { 40 }) returned :ok
-    }
-  })
-}
-
-test "a crash before the first picture is reported" with scenarios, Graphics = FakeGraphics {} {
-  with_keeper(() => {
-    Renderer.draw.answer_next(:failed(:needs_reset))
-    keeper = start_match("", "down 24")
-    _ = tasks.sleep(200ms)
-    expect finish(keeper) == ["0: the renderer is down", "1 24"]
-  })
-}
-
-test "a slow restart loses no cue, and its first picture is up to date"
-    with scenarios, Graphics = FakeGraphics {} {
-  with_keeper(() => {
-    keeper = start_match("", "down 24")
-    _ = tasks.sleep(400ms)
-    Graphics.has_crashed = true
-    Graphics.restart_ms = 5000
-    _ = tasks.sleep(2s)
-    keeper.type_text("stop game\n")
-    _ = tasks.sleep(10s)
-    expect finish(keeper)[2..] == ["11: the renderer is down", "137 22"]
-  })
-}
-
-const shot_clock = "layer shot clock\nclock shot down 24\non shot\nfollow shot game\nstart shot\n"
-
-test "a follower stops when its leader's time is up, even while the renderer is down"
-    with scenarios, Graphics = FakeGraphics {} {
-  with_keeper(() => {
-    keeper = start_match("", "down 0:02")
-    keeper.type_text(shot_clock)
-    _ = tasks.sleep(1.56s)
-    Graphics.has_crashed = true  // Frame 39.
-    Graphics.restart_ms = 2370
-    _ = tasks.sleep(10s)
-    expect finish(keeper)[1..]
-      == ["1 0:02 24", "25 0:01 23", "40: the renderer is down", "100 0:00 22"]
-    expect Graphics.frames["shot"] == 50
-  })
-}
-
-test "a follower holds with its leader, and they change on the same frame"
-    with scenarios, Graphics = FakeGraphics {} {
-  with_keeper(() => {
-    keeper = start_match("", "down 12:00")
-    keeper.type_text(shot_clock)
-    _ = tasks.sleep(400ms)
-    keeper.type_text("stop game\n")  // Frame 10.
-    _ = tasks.sleep(3.6s)
-    keeper.type_text("start game\n")  // Frame 100.
-    _ = tasks.sleep(1s)
-    expect finish(keeper) == ["0", "1 12:00 24", "115 11:59 23"]
-  })
-}
-
-test "the next period's clock is taken though nobody stopped the last, and waits for its start"
-    with scenarios, Graphics = FakeGraphics {} {
-  with_keeper(() => {
-    keeper = start_match("", "down 0:01")
-    keeper.type_text(shot_clock)
-    _ = tasks.sleep(2s)
-    keeper.type_text("clock game down 12:00\nreset shot\n")  // Frame 50.
-    _ = tasks.sleep(2s)
-    keeper.type_text("start game\n")  // Frame 100.
-    _ = tasks.sleep(1.5s)
-    expect finish(keeper) == ["0", "1 0:01 24", "25 0:00 23", "51 12:00 24", "125 11:59 23"]
-  })
-}
-
-test "a game clock shows each tenth of its last minute, on its own frame"
-    with scenarios, Graphics = FakeGraphics {} {
-  with_keeper(() => {
-    keeper = start_match("", "down 1:01")
-    keeper.type_text("tenths game 60\n")
-    _ = tasks.sleep(63s)
-    frames = finish(keeper)
-    expect frames[..5] == ["0", "1 1:01", "25 1:00", "28 59.9", "30 59.8"]
-    expect frames.size == 603 and frames[602] == "1525 0.0"
-  })
-}
-
-test "a clock comes back in the form that it has by then, after a crash or a hang"
-    with scenarios, Graphics = FakeGraphics {} {
-  with_keeper(() => {
-    keeper = start_match("", "down 1:01")
-    keeper.type_text("tenths game 60\n")
-    _ = tasks.sleep(400ms)
-    if each(true, false) {
-      Graphics.has_crashed = true
-      Graphics.restart_ms = 970
-    } else {
-      Graphics.next_delays_ms[:draw] = 3_600_000
-    }
-
-    _ = tasks.sleep(1.12s)
-    expect finish(keeper)[1..4] == ["1 1:01", "11: the renderer is down", "36 59.6"]
-  })
-}
-
-test "tenths off never puts time back, even if the renderer is down for it"
-    with scenarios, Graphics = FakeGraphics {} {
-  with_keeper(() => {
-    keeper = start_match("", "down 0:45")
-    keeper.type_text("tenths game 60\n")
-    _ = tasks.sleep(720ms)
-    Graphics.has_crashed = true  // Frame 18.
-    Graphics.restart_ms = 90
-    _ = tasks.sleep(40ms)
-    keeper.type_text("tenths game off\n")
-    _ = tasks.sleep(1.5s)
-    expect finish(keeper).last_items(6)
-      == ["18 44.3", "19: the renderer is down", "22 44.2", "23 44.1", "25 0:44", "50 0:43"]
-  })
-}
-
-type Millis = Int where 0 <= it <= 3000
-
-test "any call that takes over a second is reported, and no quicker one is" (
-  call: Call,
-  drawn_ms: Millis,
-) with scenarios, Graphics = FakeGraphics {} {
-  delay_ms = each(drawn_ms, 999, 1001, 3_600_000)
-
-  // A task that resumes late would blur the times.
-  sim.set_max_delay(0s)
-  with_keeper(() => {
-    keeper = start_match("", "up 0.0")
-    keeper.type_text("layer ad sponsor\ntext ad Old\non ad\n")
-    _ = tasks.sleep(400ms)
-    Graphics.next_delays_ms[call] = delay_ms
-    keeper.type_text("off game\non game\n")  // Frame 11 makes every kind of call, at 440 ms.
-    _ = tasks.sleep(500ms)
-    keeper.type_text("stop game\ntext ad New\noff ad\non ad\n")  // Frame 22.
-    _ = tasks.sleep(531ms)
-    expect not keeper.stdout().contains("down")
-    _ = tasks.sleep(500ms)
-    printed = keeper.stdout()
-    _ = tasks.sleep(3s)
-    expect keeper.stdout() == printed and printed.ends_with("\n0.8 New\n")
-
-    frames = finish(keeper)
-    if delay_ms > 1000 {
-      expect frames.last_items(2) == ["11: the renderer is down", "36 0.8 New"]
-    } else {
-      expect not printed.contains("down") and Renderer.reset.calls.size == 1
-    }
-  })
-}
-
-test "a renderer whose calls are all slow, but each in time, is left alone"
-    with scenarios, Graphics = FakeGraphics {} {
-  with_keeper(() => {
-    keeper = start_match("", "down 24")
-    _ = tasks.sleep(400ms)
-    for call in Call.all { Graphics.next_delays_ms[call] = 900 }
-    keeper.type_text("off game\nlayer ad sponsor\ntext ad Acme\non ad\n")
-    _ = tasks.sleep(6s)
-    expect finish(keeper) == ["0", "1 24", "11 Acme"]
-    expect Renderer.reset.calls.size == 1 and Graphics.next_delays_ms.is_empty()
-  })
-}
-
-test "a hang before the first picture is reported" with scenarios, Graphics = FakeGraphics {} {
-  with_keeper(() => {
-    Graphics.restart_ms = 3_600_000
-    keeper = start_match("", "down 24")
-    _ = tasks.sleep(1.49s)
-    expect keeper.stdout().contains(": the renderer is down\n")
-  })
-}
-
-test "a restart may take an hour, unless the input ends"
-    with scenarios, Graphics = FakeGraphics {} {
-  with_keeper(() => {
-    keeper = start_match("", "up 0")
-    _ = tasks.sleep(400ms)
-    Graphics.has_crashed = true
-    Graphics.restart_ms = 3_600_000
-    _ = tasks.sleep(1h + 500ms)
-    expect keeper.stdout().ends_with("\n3600\n") and Renderer.reset.calls.size == 2
-
-    Graphics.has_crashed = true
-    Graphics.restart_ms = 3_600_000
-    _ = tasks.sleep(each(0s, 1m))
-    keeper.close_input()
-    expect keeper.wait_for_exit(15s) == 0
-    expect keeper.stdout().ends_with(": the renderer is down\n")
-  })
-}
-
-test "a restart that ends soon after the input does still gets its last picture"
-    with scenarios, Graphics = FakeGraphics {} {
-  with_keeper(() => {
-    keeper = start_match("", "down 24")
-    _ = tasks.sleep(400ms)
-    Graphics.has_crashed = true
-    Graphics.restart_ms = 9000
-    _ = tasks.sleep(200ms)
-    keeper.close_input()
-    expect keeper.wait_for_exit(15s) == 0 and keeper.stdout().ends_with("\n15\n")
-  })
-}
-
-test "a crash that's first noticed on the last frame still gets its last picture"
-    with scenarios, Graphics = FakeGraphics {} {
-  with_keeper(() => {
-    keeper = start_match("", "down 24")
-    _ = tasks.sleep(400ms)
-    Graphics.has_crashed = true  // Frame 10.
-    keeper.type_text("layer home sponsor\ntext home FINAL 99\non home\n")
-    expect finish(keeper)[2..] == ["11: the renderer is down", "12 24 FINAL 99"]
-  })
-}
-
-// The renderer crashes, or hangs in a call, `lead_ms` before the input ends.
-test "the match ends on its last commands if the renderer is back in time, and else within 15 seconds" (
-  hung_call: Call?,
-  trouble: Trouble,
-  drawn_ms: Millis,
-) with scenarios, Graphics = FakeGraphics {} {
-  set_time_limit(120s)
-
-  // A renderer that hangs again takes a second more to replace.
-  latest = if trouble is :hangs_again { 8.9s } else { 9.9s }
-  (lead_ms, back_after) = (each(0, drawn_ms), each(1ms * drawn_ms, latest, 1h))
-
-  // A task that resumes late would blur the times.
-  sim.set_max_delay(0s)
-  with_keeper(() => {
-    keeper = start_match("", "down 24")
-    keeper.type_text("stop game\nlayer home sponsor\ntext home HAWKS 97\non home\n")
-    _ = tasks.sleep(400ms)
-    Graphics.outage = Outage { trouble, until: Clock.monotonic() + 1ms * lead_ms + back_after }
-    if hung_call is some(call) {
-      Graphics.next_delays_ms[call] = 3_600_000
-    } else {
-      Graphics.has_crashed = true
-    }
-
-    keeper.type_text("off game\non game\n")  // This makes every kind of call.
-    _ = tasks.sleep(1ms * lead_ms)
-    keeper.type_text("text home FINAL 99\n")
-    keeper.close_input()
-    closed_at = Clock.monotonic()
-    expect keeper.wait_for_exit(15s) == 0
-    waited = Clock.monotonic() - closed_at
-
-    expect keeper.stdout().count(": the renderer is down\n") == 1
-    if back_after <= latest {
-      expect keeper.stdout().ends_with("\nFINAL 99 24\n") and waited < back_after + 1.2s
-    } else {
-      expect keeper.stdout().ends_with(": the renderer is down\n") and waited >= 10s
-    }
-  })
-}
-
-test "a half with nine crashes shows each second once, on its own frame"
-    with scenarios, Graphics = FakeGraphics {} {
-  set_time_limit(120s)
-  with_keeper(() => {
-    keeper = start_match("--rate 29.97", "down 2700")
-    _ = tasks.sleep(500ms)
-    for _ in 0..9 {
-      Graphics.has_crashed = true
-      _ = tasks.sleep(5m)
-    }
-
-    var pictures = finish(keeper)[2..].filter(frame => not frame.ends_with("down"))
-    expect pictures.size == 2700 + 9
-    pictures.dedup_by(frame => copy (frame.cut(' ').1 else panic("the clock is on air")))
-    for second in 1..=2700 {
-      expect pictures[second] == "{(second * 30_000).ceil_div(1001)} {2700 - second}"
-    }
-  })
-}
-
-test "a stop cue and a crash that race with a frame's start turn no clock back"
-    with scenarios, Graphics = FakeGraphics {} {
-  with_keeper(() => {
-    keeper = start_match("", "down 9.0")
-    keeper.type_text("layer shot clock\nclock shot up 0.0\non shot\nstart shot\n")
-    keeper.type_text("layer call sponsor\ntext call play\non call\n")
-    _ = tasks.sleep(352ms)  // Frame 9 begins, and both clocks change on the next.
-    simulate(only: [], () => {
-      _ = tasks.all(
-        () => {
-          _ = tasks.sleep(40ms)
-          keeper.type_text("stop shot\ntext call foul\n")
-        },
-        () => {
-          _ = tasks.sleep(40ms)
-          Graphics.has_crashed = true
-        },
-      )
-      _ = tasks.sleep(500ms)
-    })
-
-    // Each is the frame's number, the game clock, the shot clock and the call.
-    pictures = finish(keeper)
-      .map(line => line.words().map(word => copy word))
-      .filter(words => words.size == 4)
-    for at in 1..pictures.size {
-      (earlier, later) = (pictures[at - 1], pictures[at])
-      expect later[1] <= earlier[1] and later[2] >= earlier[2]
-      if earlier[3] == "foul" { expect later[2..] == earlier[2..] }
-    }
-
-    expect pictures.count(words => words[3] == "foul") >= 3
-    expect Renderer.reset.calls.size == 2
-  })
-}
-
-type Drawn = down | blank | lit
-type Draws = List<Drawn> where it.size <= 12
-
-// Gives these answers, one to a frame, and then blank pictures.
-shared type ScriptedGraphics { draws: List<Drawn> = [] }
-
-ScriptedGraphics is Graphics {
-  forward open, template_names
-
-  fn reset(self, _: Renderer) -> Renderer.reset { :ok }
-  fn build(self, _: Renderer, _layer: Str, _template: Str) -> Renderer.build { :ok }
-  fn set_text(self, _: Renderer, _layer: Str, _text: Str) -> Renderer.set_text { :ok }
-  fn set_frame(self, _: Renderer, _layer: Str, _frame: Frames) -> Renderer.set_frame { :ok }
-  fn take_on(self, _: Renderer, _layer: Str) -> Renderer.take_on { :ok }
-  fn take_off(self, _: Renderer, _layer: Str) -> Renderer.take_off { :ok }
-
-  fn draw(edit self, _: Renderer) -> Renderer.draw {
-    drawn = if @draws.is_empty() { Drawn.blank } else { @draws.remove(0) }
-    if drawn is :down { :failed(:needs_reset) } else { :ok("{drawn.name}\n") }
-  }
-}
-
-test "the first frame is printed, and then each that differs, picture or not" (draws: Draws)
-    with scenarios, Graphics = ScriptedGraphics {} {
-  // A task that resumes late can miss a frame, and take its answer on the next.
-  sim.set_max_delay(0s)
-  with_keeper(() => {
-    Graphics.draws = draws
-    keeper = start_command("bug")
-    _ = tasks.sleep(1s)
-
-    var changes = List<Text>()
-    frames = draws + [:blank]
-    for frame, drawn in frames {
-      if frame > 0 and drawn == frames[frame - 1] { continue }
-      changes.push(
-        if drawn is :down { "{frame}: the renderer is down" } else { "{frame} {drawn.name}" }
-      )
-    }
-
-    expect finish(keeper) == changes
-  })
 }
 
 // Returns the last picture of a match that has these commands.

@@ -7,6 +7,9 @@ import ../renderer { Graphics, Renderer }
 
 pub type Call = take_off | build | set_text | set_frame | take_on | draw
 
+// How long a generated delay or outage lasts.
+pub type Millis = Int where 0 <= it <= 3000
+
 // What each new renderer does until an outage is over.
 pub type Trouble = loads_slowly | wont_start | crashes_again | hangs_again
 pub data Outage { trouble: Trouble, until: MonotonicTime }
