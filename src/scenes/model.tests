@@ -7,6 +7,8 @@ import ../main { start_match, with_keeper }
 import ../renderer { Graphics }
 import ./fakes { FakeGraphics }
 
+with scenarios, Graphics = FakeGraphics {}
+
 type Name = game | shot | score
 
 type Order =
@@ -170,8 +172,7 @@ const last_tenths: List<Step> = [
 // Nor would many go on from two countdowns that have run out, and that nobody has stopped.
 const time_up: List<Step> = [:wait(60), :wait(60)]
 
-test "through any commands and crashes, the picture is a plain model's" (steps: Steps)
-    with scenarios, Graphics = FakeGraphics {} {
+test "through any commands and crashes, the picture is a plain model's" (steps: Steps) {
   set_time_limit(120s)
 
   opening = each(List<Step>(), last_seconds, last_seconds + last_tenths, last_seconds + time_up)
