@@ -7,7 +7,7 @@ import ../main { finish, shot_clock, start_match, with_keeper }
 import ../renderer { Graphics, Renderer }
 import ./fakes { FakeGraphics }
 
-with scenarios, Graphics = FakeGraphics {}
+with scenarios, Graphics = FakeGraphics()
 
 test "after a restart, each layer is back at the frame that the clocks imply" {
   with_keeper(() => {
@@ -15,7 +15,7 @@ test "after a restart, each layer is back at the frame that the clocks imply" {
     _ = tasks.sleep(400ms)
     keeper.type_text("layer ad sponsor\ntext ad Acme\non ad\n")  // Frame 10.
     _ = tasks.sleep(1.52s)
-    Graphics.has_crashed = true  // Frame 48.
+    Graphics.crash()  // Frame 48.
     _ = tasks.sleep(200ms)
     expect finish(keeper)[3..] == ["25 23 Acme", "49: the renderer is down", "50 22 Acme"]
     expect Renderer.take_on.calls.map(call => call.args.layer) == ["game", "ad", "game", "ad"]
@@ -39,12 +39,12 @@ test "a slow restart loses no cue, and its first picture is up to date" {
   with_keeper(() => {
     keeper = start_match("", "down 24")
     _ = tasks.sleep(400ms)
-    Graphics.has_crashed = true
-    Graphics.restart_ms = 5000
+    Graphics.crash_for(5.08s)
     _ = tasks.sleep(2s)
     keeper.type_text("stop game\n")
     _ = tasks.sleep(10s)
     expect finish(keeper)[2..] == ["11: the renderer is down", "137 22"]
+    expect Renderer.reset.calls.size == 2
   })
 }
 
@@ -53,12 +53,12 @@ test "a follower stops when its leader's time is up, even while the renderer is 
     keeper = start_match("", "down 0:02")
     keeper.type_text(shot_clock)
     _ = tasks.sleep(1.56s)
-    Graphics.has_crashed = true  // Frame 39.
-    Graphics.restart_ms = 2370
+    Graphics.crash_for(2.44s)  // Frame 39.
     _ = tasks.sleep(10s)
     expect finish(keeper)[1..]
       == ["1 0:02 24", "25 0:01 23", "40: the renderer is down", "100 0:00 22"]
     expect Graphics.frames["shot"] == 50
+    expect Renderer.reset.calls.size == 2
   })
 }
 
@@ -67,15 +67,11 @@ test "a clock comes back in the form that it has by then, after a crash or a han
     keeper = start_match("", "down 1:01")
     keeper.type_text("tenths game 60\n")
     _ = tasks.sleep(400ms)
-    if each(true, false) {
-      Graphics.has_crashed = true
-      Graphics.restart_ms = 970
-    } else {
-      Graphics.next_delays_ms[:draw] = 3_600_000
-    }
+    if each(true, false) { Graphics.crash_for(1.04s) } else { Graphics.hang(:draw) }
 
     _ = tasks.sleep(1.12s)
     expect finish(keeper)[1..4] == ["1 1:01", "11: the renderer is down", "36 59.6"]
+    expect Renderer.reset.calls.size == 2
   })
 }
 
@@ -84,13 +80,13 @@ test "tenths off never puts time back, even if the renderer is down for it" {
     keeper = start_match("", "down 0:45")
     keeper.type_text("tenths game 60\n")
     _ = tasks.sleep(720ms)
-    Graphics.has_crashed = true  // Frame 18.
-    Graphics.restart_ms = 90
+    Graphics.crash_for(160ms)  // Frame 18.
     _ = tasks.sleep(40ms)
     keeper.type_text("tenths game off\n")
     _ = tasks.sleep(1.5s)
     expect finish(keeper).last_items(6)
       == ["18 44.3", "19: the renderer is down", "22 44.2", "23 44.1", "25 0:44", "50 0:43"]
+    expect Renderer.reset.calls.size == 2
   })
 }
 
@@ -100,7 +96,7 @@ test "a half with nine crashes shows each second once, on its own frame" {
     keeper = start_match("--rate 29.97", "down 2700")
     _ = tasks.sleep(500ms)
     for _ in 0..9 {
-      Graphics.has_crashed = true
+      Graphics.crash()
       _ = tasks.sleep(5m)
     }
 
@@ -127,7 +123,7 @@ test "a stop cue and a crash that race with a frame's start turn no clock back" 
         },
         () => {
           _ = tasks.sleep(40ms)
-          Graphics.has_crashed = true
+          Graphics.crash()
         },
       )
       _ = tasks.sleep(500ms)

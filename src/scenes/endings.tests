@@ -5,21 +5,19 @@ import tasks
 import server/scenarios
 import ../main { finish, start_match, with_keeper }
 import ../renderer { Graphics, Renderer }
-import ./fakes { Call, FakeGraphics, Millis, Outage, Trouble }
+import ./fakes { Call, FakeGraphics, Millis, Trouble, endless }
 
-with scenarios, Graphics = FakeGraphics {}
+with scenarios, Graphics = FakeGraphics()
 
 test "a restart may take an hour, unless the input ends" {
   with_keeper(() => {
     keeper = start_match("", "up 0")
     _ = tasks.sleep(400ms)
-    Graphics.has_crashed = true
-    Graphics.restart_ms = 3_600_000
+    Graphics.crash_for(1h)
     _ = tasks.sleep(1h + 500ms)
     expect keeper.stdout().ends_with("\n3600\n") and Renderer.reset.calls.size == 2
 
-    Graphics.has_crashed = true
-    Graphics.restart_ms = 3_600_000
+    Graphics.crash_for(endless)
     _ = tasks.sleep(each(0s, 1m))
     keeper.close_input()
     expect keeper.wait_for_exit(15s) == 0
@@ -31,11 +29,11 @@ test "a restart that ends soon after the input does still gets its last picture"
   with_keeper(() => {
     keeper = start_match("", "down 24")
     _ = tasks.sleep(400ms)
-    Graphics.has_crashed = true
-    Graphics.restart_ms = 9000
+    Graphics.crash_for(9.08s)
     _ = tasks.sleep(200ms)
     keeper.close_input()
     expect keeper.wait_for_exit(15s) == 0 and keeper.stdout().ends_with("\n15\n")
+    expect Renderer.reset.calls.size == 2
   })
 }
 
@@ -43,7 +41,7 @@ test "a crash that's first noticed on the last frame still gets its last picture
   with_keeper(() => {
     keeper = start_match("", "down 24")
     _ = tasks.sleep(400ms)
-    Graphics.has_crashed = true  // Frame 10.
+    Graphics.crash()  // Frame 10.
     keeper.type_text("layer home sponsor\ntext home FINAL 99\non home\n")
     expect finish(keeper)[2..] == ["11: the renderer is down", "12 24 FINAL 99"]
   })
@@ -59,7 +57,7 @@ test "the match ends on its last commands if the renderer is back in time, and e
 
   // A renderer that hangs again takes a second more to replace.
   latest = if trouble is :hangs_again { 8.9s } else { 9.9s }
-  (lead_ms, back_after) = (each(0, drawn_ms), each(1ms * drawn_ms, latest, 1h))
+  (lead_ms, back_after) = (each(0, drawn_ms), each(1ms * drawn_ms, latest, endless))
 
   // A task that resumes late would blur the times.
   sim.set_max_delay(0s)
@@ -67,12 +65,8 @@ test "the match ends on its last commands if the renderer is back in time, and e
     keeper = start_match("", "down 24")
     keeper.type_text("stop game\nlayer home sponsor\ntext home HAWKS 97\non home\n")
     _ = tasks.sleep(400ms)
-    Graphics.outage = Outage { trouble, until: Clock.monotonic() + 1ms * lead_ms + back_after }
-    if hung_call is some(call) {
-      Graphics.next_delays_ms[call] = 3_600_000
-    } else {
-      Graphics.has_crashed = true
-    }
+    Graphics.begin_outage(trouble, 1ms * lead_ms + back_after)
+    if hung_call is some(call) { Graphics.hang(call) } else { Graphics.crash() }
 
     keeper.type_text("off game\non game\n")  // This makes every kind of call.
     _ = tasks.sleep(1ms * lead_ms)

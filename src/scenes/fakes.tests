@@ -10,37 +10,57 @@ pub type Call = take_off | build | set_text | set_frame | take_on | draw
 // How long a generated delay or outage lasts.
 pub type Millis = Int where 0 <= it <= 3000
 
+// A delay or an outage that the keeper will give up on long before it ends.
+pub const endless = 1h
+
 // What each new renderer does until an outage is over.
 pub type Trouble = loads_slowly | wont_start | crashes_again | hangs_again
-pub data Outage { trouble: Trouble, until: MonotonicTime }
+data Outage { trouble: Trouble, until: MonotonicTime }
 
 // Its picture is the texts that are on air, from the bottom up.
 pub shared type FakeGraphics {
-  pub texts: Map<Text, Text> = Map(),
+  texts: Map<Text, Text> = Map(),
   pub frames: Map<Text, Frames> = Map(),
   pub on_air: List<Text> = [],
-  pub has_crashed: Bool = false,
-  pub restart_ms: Int = 0,
-  pub next_delays_ms: Map<Call, Int> = Map(),
-  pub outage: Outage? = none,
+  pub next_delays: Map<Call, Duration> = Map(),
+  has_crashed: Bool = false,
+  outage: Outage? = none,
+}
+
+pub fn FakeGraphics.new() -> FakeGraphics { FakeGraphics {} }
+
+// The keeper finds out at its next draw.
+pub fn FakeGraphics.crash(edit self) { @has_crashed = true }
+
+// The next such call isn't answered.
+pub fn FakeGraphics.hang(edit self, call: Call) { @next_delays[call] = endless }
+
+// For this long from now, each new renderer has this trouble.
+pub fn FakeGraphics.begin_outage(edit self, trouble: Trouble, length: Duration) {
+  @outage = Outage { trouble, until: Clock.monotonic() + length }
+}
+
+// It crashes now, and a new renderer has loaded its templates this long afterward.
+pub fn FakeGraphics.crash_for(edit self, length: Duration) {
+  @crash()
+  @begin_outage(:loads_slowly, length)
 }
 
 fn FakeGraphics.delay(edit self, call: Call) {
-  if @next_delays_ms.swap_remove(call) is some(ms) { Sim.delay(ms) }
+  if @next_delays.swap_remove(call) is some(delay) { Sim.delay(delay.ms()) }
 }
 
 pub FakeGraphics is Graphics {
   forward open, template_names
 
   fn reset(edit self, _: Renderer) -> Renderer.reset {
-    Sim.delay(@restart_ms)
     self = FakeGraphics { outage: @outage }
     if @outage is some(outage) and Clock.monotonic() < outage.until {
       match outage.trouble {
         :loads_slowly => Sim.delay((outage.until - Clock.monotonic()).ms())
         :wont_start => return :failed(:needs_reset)
-        :crashes_again => @has_crashed = true
-        :hangs_again => @next_delays_ms[:draw] = 3_600_000
+        :crashes_again => @crash()
+        :hangs_again => @hang(:draw)
       }
     }
 

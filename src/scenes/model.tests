@@ -7,7 +7,7 @@ import ../main { start_match, with_keeper }
 import ../renderer { Graphics }
 import ./fakes { FakeGraphics }
 
-with scenarios, Graphics = FakeGraphics {}
+with scenarios, Graphics = FakeGraphics()
 
 type Name = game | shot | score
 
@@ -207,7 +207,7 @@ test "through any commands and crashes, the picture is a plain model's" (steps: 
             name => (copy name, Graphics.frames.get(name).map(frame => Int(frame)))
           ) == model.frames()
         }
-        :crash => Graphics.has_crashed = true
+        :crash => Graphics.crash()
       }
     }
 

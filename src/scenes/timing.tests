@@ -6,7 +6,7 @@ import ../main { finish, shot_clock, start_match, with_keeper }
 import ../renderer { Graphics }
 import ./fakes { FakeGraphics }
 
-with scenarios, Graphics = FakeGraphics {}
+with scenarios, Graphics = FakeGraphics()
 
 test "a clock changes on the frames that the rate implies" {
   (rate, frames) = each(("25", ["25", "50"]), ("29.97", ["30", "60"]), ("50", ["50", "100"]))
