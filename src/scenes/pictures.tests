@@ -97,7 +97,7 @@ test "a layer on top of another hides no more of it when its text is long" {
   ])
 }
 
-const one_row = """
+pub const one_row = """
   screen 30 1
   template game 0 0 right
     step 1 "[______]"
