@@ -269,10 +269,7 @@ fn Show.cue(edit self, name: Str, is_running: Bool) {
     )
   }
 
-  now = @time_for(name)
-  edit layer = @layers.get(name) else fail Refusal.no_such_layer
-  :clock(clock) = edit layer.content else fail Refusal.not_a_clock
-  clock.cue(is_running, now)
+  @clock_for(name).cue(is_running, @time_for(name))
 }
 
 fn Show.reset(edit self, name: Str, time: Preset?) {
@@ -281,8 +278,7 @@ fn Show.reset(edit self, name: Str, time: Preset?) {
   }
 
   now = @time_for(name)
-  edit layer = @layers.get(name) else fail Refusal.no_such_layer
-  :clock(clock) = edit layer.content else fail Refusal.not_a_clock
+  edit clock = @clock_for(name)
   if not @ties.is_follower(name) { fail Refusal.not_a_follower }
   clock.reset(time, now)
 }
@@ -292,10 +288,7 @@ fn Show.set_tenths(edit self, name: Str, limit: TenthsLimit?) {
     is_carried_out(:set_tenths(limit), (old self).state_of(name), @state_of(name))
   }
 
-  now = @time_for(name)
-  edit layer = @layers.get(name) else fail Refusal.no_such_layer
-  :clock(clock) = edit layer.content else fail Refusal.not_a_clock
-  clock.set_tenths(limit, @rate, now)
+  @clock_for(name).set_tenths(limit, @rate, @time_for(name))
 }
 
 fn Show.follow(edit self, name: Str, leader: Str, hides: Bool) {
@@ -318,11 +311,15 @@ fn Show.retie(edit self, name: Str, take tie: Tie?) {
 
   claim @state_of(name) == (old self).state_of(name)
 
-  own_now = @time_for(name)
+  @clock_for(name).retime(@time_for(name), @now)
+  @ties.set(name, tie)
+}
+
+// The clock that a command for this layer changes.
+fn Show.clock_for(self, name: Str) -> edit MatchClock fails Refusal {
   edit layer = @layers.get(name) else fail Refusal.no_such_layer
   :clock(clock) = edit layer.content else fail Refusal.not_a_clock
-  clock.retime(own_now, @now)
-  @ties.set(name, tie)
+  clock
 }
 
 fn Show.find_clock(self, name: Str) -> MatchClock? {
