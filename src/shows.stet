@@ -109,58 +109,27 @@ pub fn Show.advance(edit self, now: Frames) {
 }
 
 pub fn Show.apply(edit self, command: Command) {
+  // A command is refused just when it isn't allowed, and then it changes nothing.
   claim never panics
   claim succeeds == (old self).allows(command)
   claim if fails { identical(self, old self) }
-  claim @rate == old @rate and @now == old @now and identical(@templates, old @templates)
 
-  // A command does to its own layer what README.md says, and no more.
-  claim if succeeds {
-    @layers.get(command.layer) is some(later) and match (old @layers).get(command.layer) {
-      none => command.action is :build(template) and later == Layer { template, content: :text("") }
-      some(earlier) => later.template == earlier.template and match command.action {
-        :set_text(text) => later.content == :text(text)
-        :take_on | :take_off => later.content == earlier.content
-        else => later.content is :clock(_)
-      }
-    }
-  }
-
+  // One that's taken does to its own layer what README.md says, and no more.
+  claim if succeeds { has_right_content(command, old self, self) }
   claim if succeeds {
     is_carried_out(command.action, (old self).state_of(command.layer), @state_of(command.layer))
   }
 
-  // A clock shows straight away as its setting for tenths asks, unless that would put time back.
-  claim if succeeds and @clock_of(command.layer) is some(clock) {
-    now = @time_for(command.layer)
-    match command.action {
-      :set_clock(_, _) | :reset(_) => clock.face(@rate, now) == clock.asked_face(@rate, now)
-      :set_tenths(_) => (old self).state_of(command.layer) is some(was)
-        and clock.has_right_face(@rate, now, was.face)
-      else => true
-    }
-  }
+  claim if succeeds { has_right_form(command, old self, self) }
+  claim if succeeds { has_right_tie(command, old self, self) }
+  claim if succeeds { has_right_stack(command, old self, self) }
 
-  // Only `follow` and `unfollow` change a tie, so it outlasts a new clock.
-  claim if succeeds {
-    tie = @ties.by_follower.get(command.layer)
-    match command.action {
-      :follow(leader, hides) => tie is some(new) and new.leader == leader and new.hides == hides
-      :unfollow => tie is none
-      else => identical(@ties, old @ties)
-    }
-  }
-
-  // A command leaves the other layers alone.
+  // It leaves all else alone, and doesn't even move the clock of a follower of its own.
+  claim @rate == old @rate and @now == old @now and identical(@templates, old @templates)
   claim every other: Text {
-    if other != command.layer {
-      @layers.get(other) == (old @layers).get(other)
-        and @on_air_since.get(other) == (old @on_air_since).get(other)
-        and @ties.by_follower.get(other) == (old @ties).by_follower.get(other)
-    }
+    if other != command.layer { is_layer_unchanged(other, old self, self) }
   }
 
-  // Nor does it move another layer's clock, even a follower of its own.
   claim every other: Text {
     if other != command.layer { @state_of(other) == (old self).state_of(other) }
   } by {
@@ -168,52 +137,13 @@ pub fn Show.apply(edit self, command: Command) {
     prove identical(@clock_of(other), (old self).clock_of(other))
   }
 
-  // Only `on` and `off` change what's on air or its order, and a repeated one changes nothing.
-  claim if succeeds {
-    match command.action {
-      :take_on if not (old @on_air_since).has(command.layer) => @stack()
-          == (old self).stack() + [command.layer]
-        and @on_air_since.get(command.layer) == @now
-      :take_off => @stack() == (old self).stack().filter(other => other != command.layer)
-      else => identical(@on_air_since, old @on_air_since)
-    }
+  // Whatever the command, it does none of these harms to any clock.
+  claim every layer: Text, frame: Frames {
+    spares_stopped_clock(layer, frame, command, old self, self)
   }
 
-  // A stopped clock keeps its value, on every later frame, until its own start, clock, reset or
-  // text.
-  claim every layer_name: Text, frame: Frames {
-    if (old self).clock_of(layer_name) is some(earlier)
-        and not earlier.is_running
-        and @now <= frame {
-      (layer_name == command.layer
-          and command.action is :start | :set_clock(_, _) | :reset(_) | :set_text(_))
-        or (@clock_of(layer_name) is some(later)
-          and not later.is_running
-          and later.reading(@rate, frame) == earlier.reading(@rate, @now))
-    }
-  }
-
-  // Until it has run out, no command takes a running clock away or turns it around, and only a
-  // follower's own reset makes it jump. After that, its own `clock` or `text` may too.
-  claim every layer_name: Text {
-    if (old self).state_of(layer_name) is some(earlier) and earlier.is_running {
-      is_reset = layer_name == command.layer and command.action is :reset(_)
-      is_replaced =
-        layer_name == command.layer and command.action is :set_clock(_, _) | :set_text(_)
-      (is_replaced and earlier.has_run_out())
-        or (@state_of(layer_name) is some(later)
-          and later.direction == earlier.direction
-          and (later.value == earlier.value or (is_reset and @leader_of(layer_name) is not none)))
-    }
-  }
-
-  // Only its own `clock` or `reset` puts time back on a clock's face.
-  claim every layer_name: Text {
-    if (old self).state_of(layer_name) is some(earlier) and @state_of(layer_name) is some(later) {
-      (layer_name == command.layer and command.action is :set_clock(_, _) | :reset(_))
-        or clocks.is_not_backward(earlier.direction, earlier.face, later.face)
-    }
-  }
+  claim every layer: Text { spares_started_clock(layer, command, old self, self) }
+  claim every layer: Text { puts_no_time_back(layer, command, old self, self) }
 
   name = command.layer
   match command.action {
