@@ -1,6 +1,10 @@
 // A game clock or a shot clock. It's never ticked: its value is worked out from the frame's number,
 // so frames that are missed, as in a crash, cost it nothing. A follower's frames are numbered by
 // its tie, and not by the output, so `now` is always in the time that the clock keeps.
+//
+// A clock's *value* is its time in its own form, and its *face* is what it shows, which may be
+// tenths. Each is a Reading. It's *started* from its start cue to its stop cue, even while its
+// leader holds it or it's at zero, and *under way* while it's started and hasn't run out.
 
 import ./frames { Frames, Rate }
 import ./readings { Preset, Reading, Ticks }
@@ -12,21 +16,22 @@ pub type MatchClock {
   pub readonly direction: Direction,
   pub readonly preset: Preset,
   pub readonly full_time: Preset,  // The preset that it had before any reset.
-  pub readonly is_running: Bool,
-  pub readonly cued_at: Frames,  // The frame at which it was last set, started or stopped.
+  pub readonly is_started: Bool,
+
+  // The frame that it's counted from. `cue`, `reset`, `set_tenths` and `retime` each move this.
+  pub readonly cued_at: Frames,
   pub readonly run_before_cue: Frames,
   pub readonly played_earlier: Frames = 0,  // The frames played by the clocks that it replaced.
   pub readonly tenths_below: TenthsLimit? = none,
 
-  // If `tenths_below` changed while tenths were showing, they last until this many seconds are
-  // left.
-  pub readonly tenths_until: Size? = none,
+  // If `tenths_below` changed while tenths were showing, they last until this much is left.
+  pub readonly tenths_until_seconds: Size? = none,
 } where played_earlier + run_before_cue <= cued_at
 
 // A new clock waits for its start cue.
 pub fn MatchClock.new(direction: Direction, preset: Preset, now: Frames) -> MatchClock {
   claim result.direction == direction and result.preset == preset and result.cued_at == now
-  claim not result.is_running and result.full_time == preset
+  claim not result.is_started and result.full_time == preset
   claim every later: Frames {
     if now <= later { result.frames_run(later) == 0 }
   }
@@ -35,7 +40,7 @@ pub fn MatchClock.new(direction: Direction, preset: Preset, now: Frames) -> Matc
     direction,
     preset,
     full_time: preset,
-    is_running: false,
+    is_started: false,
     cued_at: now,
     run_before_cue: 0,
   }
@@ -57,29 +62,29 @@ pub fn MatchClock.take_over(edit self, earlier: MatchClock, rate: Rate) {
 pub fn MatchClock.frames_run(self, now: Frames) -> Frames {
   require @cued_at <= now
 
-  if @is_running { @run_before_cue + (now - @cued_at) } else { @run_before_cue }
+  if @is_started { @run_before_cue + (now - @cued_at) } else { @run_before_cue }
 }
 
 // Starts or stops the clock. A repeated cue makes no difference to what it shows.
-pub fn MatchClock.cue(edit self, is_running: Bool, now: Frames) {
+pub fn MatchClock.cue(edit self, is_started: Bool, now: Frames) {
   require @cued_at <= now
   claim @direction == old @direction and @preset == old @preset and @cued_at == now
-  claim @is_running == is_running and @full_time == old @full_time
+  claim @is_started == is_started and @full_time == old @full_time
   claim every later: Frames {
     if now <= later {
-      @frames_run(later) == (old self).frames_run(now) + if is_running { later - now } else { 0 }
+      @frames_run(later) == (old self).frames_run(now) + if is_started { later - now } else { 0 }
     }
   }
 
   // No cue makes the clock jump.
-  claim every rate: Rate { @reading(rate, now) == (old self).reading(rate, now) }
+  claim every rate: Rate { @value(rate, now) == (old self).value(rate, now) }
 
   // A stopped clock shows exactly its value at the stop cue, for as long as it's left.
   claim every rate: Rate, later: Frames {
-    if not is_running and now <= later { @reading(rate, later) == (old self).reading(rate, now) }
+    if not is_started and now <= later { @value(rate, later) == (old self).value(rate, now) }
   }
 
-  self = MatchClock { ..self, is_running, cued_at: now, run_before_cue: @frames_run(now) }
+  self = MatchClock { ..self, is_started, cued_at: now, run_before_cue: @frames_run(now) }
 }
 
 // Begins again from this time, or else from its full time, and stays started or stopped.
@@ -91,7 +96,7 @@ pub fn MatchClock.reset(edit self, time: Preset?, now: Frames) {
     preset: time else @full_time,
     cued_at: now,
     run_before_cue: 0,
-    tenths_until: none,
+    tenths_until_seconds: none,
   }
 }
 
@@ -102,8 +107,9 @@ pub fn MatchClock.set_tenths(edit self, limit: TenthsLimit?, rate: Rate, now: Fr
   claim @keeps_tenths_briefly(rate) and @has_right_face(rate, now, (old self).face(rate, now))
   claim is_not_backward(@direction, (old self).face(rate, now), @face(rate, now))
 
-  @cue(@is_running, now)  // So `tenths_until` is within a second of its time at the last cue.
-  @tenths_until = @tenths_shown(rate, now).map(tenths => tenths / 10)
+  // This keeps `tenths_until_seconds` within a second of the clock's time at `cued_at`.
+  @cue(@is_started, now)
+  @tenths_until_seconds = @tenths_shown(rate, now).map(tenths => tenths / 10)
   @tenths_below = limit
 }
 
@@ -115,7 +121,7 @@ pub fn MatchClock.retime(edit self, own_now: Frames, now: Frames) {
 }
 
 // The last digit changes once a whole tick has run, so a countdown shows 0 only when time is up.
-pub fn MatchClock.reading(self, rate: Rate, now: Frames) -> Reading {
+pub fn MatchClock.value(self, rate: Rate, now: Frames) -> Reading {
   require @cued_at <= now
   claim never panics
   claim result.has_minutes == @preset.has_minutes and result.has_tenths == @preset.has_tenths
@@ -134,15 +140,21 @@ pub fn MatchClock.reading(self, rate: Rate, now: Frames) -> Reading {
   Reading { ..@preset, ticks }
 }
 
-// What the clock shows: its reading, or seconds and tenths as a countdown nears its end.
+pub fn MatchClock.is_under_way(self, rate: Rate, now: Frames) -> Bool {
+  require @cued_at <= now
+
+  @is_started and (@direction is :up or @value(rate, now).ticks > 0)
+}
+
+// What the clock shows: its value, or seconds and tenths as a countdown nears its end.
 pub fn MatchClock.face(self, rate: Rate, now: Frames) -> Reading {
   require @cued_at <= now
   claim never panics
 
   // In either form, it shows zero on just the same frames.
-  claim (result.ticks == 0) == (@reading(rate, now).ticks == 0)
+  claim (result.ticks == 0) == (@value(rate, now).ticks == 0)
 
-  tenths = @tenths_shown(rate, now) else return @reading(rate, now)
+  tenths = @tenths_shown(rate, now) else return @value(rate, now)
   Reading { ticks: tenths, has_minutes: false, has_tenths: true }
 }
 
@@ -153,7 +165,7 @@ fn MatchClock.tenths_shown(self, rate: Rate, now: Frames) -> Ticks? {
   if @direction is :up or @preset.has_tenths { return none }
   left = max(@preset.ticks * 10 - @frames_run(now) * rate.seconds * 10 / rate.frames, 0)
   is_near_end = @tenths_below is some(limit) and left < limit * 10
-  is_finishing_second = @tenths_until is some(seconds) and left > seconds * 10
+  is_finishing_second = @tenths_until_seconds is some(seconds) and left > seconds * 10
   if is_near_end or is_finishing_second { left } else { none }
 }
 
@@ -209,7 +221,7 @@ pub spec fn MatchClock.asked_face(self, rate: Rate, now: Frames) -> Reading {
       and left.ticks < limit * 10 {
     left
   } else {
-    @reading(rate, now)
+    @value(rate, now)
   }
 }
 
@@ -225,7 +237,7 @@ pub spec fn MatchClock.has_right_face(self, rate: Rate, now: Frames, earlier: Re
 
 // Tenths that outlast their setting do so for less than a second of the clock's time.
 pub spec fn MatchClock.keeps_tenths_briefly(self, rate: Rate) -> Bool {
-  seconds = @tenths_until else return true
+  seconds = @tenths_until_seconds else return true
   @in_tenths(rate, @cued_at) is some(left) and left.ticks < (seconds + 1) * 10
 }
 
@@ -242,7 +254,7 @@ pub spec fn is_not_backward(direction: Direction, earlier: Reading, later: Readi
 
 pub proof fn never_counts_backward(clock: MatchClock, rate: Rate, earlier: Frames, later: Frames) {
   require clock.cued_at <= earlier <= later
-  claim is_not_backward(clock.direction, clock.reading(rate, earlier), clock.reading(rate, later))
+  claim is_not_backward(clock.direction, clock.value(rate, earlier), clock.value(rate, later))
   claim is_not_backward(clock.direction, clock.face(rate, earlier), clock.face(rate, later))
 }
 

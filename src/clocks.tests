@@ -2,7 +2,7 @@ import ./readings
 
 fn started(direction: Direction, preset: Str, now: Frames) -> MatchClock {
   var clock = MatchClock(direction, readings.parse(preset) else panic("it's a reading"), 0)
-  clock.cue(is_running: true, now)
+  clock.cue(is_started: true, now)
   clock
 }
 
@@ -29,18 +29,18 @@ test "at 29.97, an hour is 107,893 frames and not 108,000" {
 
 test "a stopped clock keeps its value, and the part of a second that had run" {
   var clock = started(:down, "24", 0)
-  clock.cue(is_running: false, 45)
+  clock.cue(is_started: false, 45)
   expect clock.shown([45, 50, 1_000_000]) == ["23", "23", "23"]
-  clock.cue(is_running: true, 1000)
+  clock.cue(is_started: true, 1000)
   expect clock.shown([1000, 1004, 1005]) == ["23", "23", "22"]
 }
 
 test "a repeated cue changes nothing" {
   var clock = started(:up, "0", 0)
-  clock.cue(is_running: true, 20)
+  clock.cue(is_started: true, 20)
   expect clock.shown([24, 25]) == ["0", "1"]
-  clock.cue(is_running: false, 30)
-  clock.cue(is_running: false, 90)
+  clock.cue(is_started: false, 30)
+  clock.cue(is_started: false, 90)
   expect clock.shown([90]) == ["1"]
 }
 
@@ -50,12 +50,12 @@ test "a countdown's frames left run out on the first frame that shows zero" (
   has_tenths: Bool,
 ) {
   var clock = MatchClock(:down, Reading { ticks, has_minutes: false, has_tenths }, 0)
-  clock.cue(is_running: true, 0)
+  clock.cue(is_started: true, 0)
   end = Int(clock.frames_left(rate, 0) else panic("it counts down"))
-  expect clock.reading(rate, end).ticks == 0
+  expect clock.value(rate, end).ticks == 0
   expect clock.frames_left(rate, end + each(0, 1)) == 0
   if end > 0 {
-    expect clock.reading(rate, end - 1).ticks > 0 and clock.frames_left(rate, end - 1) == 1
+    expect clock.value(rate, end - 1).ticks > 0 and clock.frames_left(rate, end - 1) == 1
   }
 }
 

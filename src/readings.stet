@@ -1,4 +1,4 @@
-// What a clock's face shows: 24, 4.9, 12:00 or 0:45.3.
+// A time as it's written: 24, 4.9, 12:00 or 0:45.3. A clock's value and its face are both readings.
 
 // A tick is the step of the last digit: a tenth if the reading has tenths, or else a second.
 pub data Reading { ticks: Ticks, has_minutes: Bool, has_tenths: Bool }
@@ -38,5 +38,5 @@ fn parse_seconds(text: Str) -> i128? {
   leading * 60 + seconds
 }
 
-// What a clock's face shows is its value, so two values never look the same.
+// A reading's text says all that it holds, so two readings never look the same.
 pub proof fn text_reads_back(reading: Preset) { claim parse(reading.text()) == reading }

@@ -48,18 +48,18 @@ pub type Show {
     if layer.content is :clock(clock) { clock.keeps_tenths_briefly(@rate) }
   }
 
-pub table Refusal  | message: LogLine {
-  no_such_template | "there's no template with that name"
-  no_such_layer    | "there's no layer with that name"
-  layer_exists     | "there's a layer with that name already"
-  not_a_clock      | "that layer has no clock"
-  clock_is_running | "that layer's clock is running, so stop it first"
-  clock_is_tied    | "that layer's clock is a leader or a follower, so end the tie first"
-  no_leading_clock | "the leader isn't a layer with a clock"
-  follows_itself   | "a clock can't follow itself"
-  leader_follows   | "the leader is a follower itself"
-  has_followers    | "that layer's clock has followers, so it can't follow another"
-  not_a_follower   | "only a clock that follows another can be reset"
+pub table Refusal    | message: LogLine {
+  no_such_template   | "there's no template with that name"
+  no_such_layer      | "there's no layer with that name"
+  layer_exists       | "there's a layer with that name already"
+  not_a_clock        | "that layer has no clock"
+  clock_is_under_way | "that layer's clock is running, so stop it first"
+  clock_is_tied      | "that layer's clock is a leader or a follower, so end the tie first"
+  no_leading_clock   | "the leader isn't a layer with a clock"
+  follows_itself     | "a clock can't follow itself"
+  leader_follows     | "the leader is a follower itself"
+  has_followers      | "that layer's clock has followers, so it can't follow another"
+  not_a_follower     | "only a clock that follows another can be reset"
 }
 
 pub fn Show.new(rate: Rate, templates: [Text]) -> Show {
@@ -74,7 +74,7 @@ pub fn Show.advance(edit self, now: Frames) {
   require @now <= now
   claim identical(self, Show { ..old self, now })
 
-  // A running clock gains every frame that passes, or if it's a follower, those that its leader
+  // A started clock gains every frame that passes, or if it's a follower, those that its leader
   // runs until its time is up. None counts backward, and one that gains no frame keeps its value.
   claim every name: Text {
     if (old self).state_of(name) is some(earlier) {
@@ -100,7 +100,7 @@ pub fn Show.advance(edit self, now: Frames) {
 
   // A follower that's started never flickers. One that's stopped may be hidden, but doesn't return.
   claim every name: Text {
-    if (old self).should_hide(name) or @state_of(name)?.is_running == true {
+    if (old self).should_hide(name) or @state_of(name)?.is_started == true {
       @should_hide(name) == (old self).should_hide(name)
     }
   }
@@ -158,8 +158,8 @@ pub fn Show.apply(edit self, command: Command) {
     :unfollow => @retie(name, none)
     :reset(time) => @reset(name, time)
     :set_tenths(limit) => @set_tenths(name, limit)
-    :start => @cue(name, is_running: true)
-    :stop => @cue(name, is_running: false)
+    :start => @cue(name, is_started: true)
+    :stop => @cue(name, is_started: false)
     :take_on => {
       if not @layers.has(name) { fail Refusal.no_such_layer }
       if not @on_air_since.has(name) { @on_air_since[name] = @now }
@@ -173,7 +173,7 @@ pub fn Show.apply(edit self, command: Command) {
 
 fn Show.set_text(edit self, name: Str, text: Str) {
   if @ties.is_follower(name) or @ties.is_leader(name) { fail Refusal.clock_is_tied }
-  if @has_live_clock(name) { fail Refusal.clock_is_running }
+  if @is_under_way(name) { fail Refusal.clock_is_under_way }
   edit layer = @layers.get(name) else fail Refusal.no_such_layer
   layer.content = :text(text)
 }
@@ -183,23 +183,23 @@ fn Show.set_clock(edit self, name: Str, direction: Direction, preset: Preset) {
     is_carried_out(:set_clock(direction, preset), (old self).state_of(name), @state_of(name))
   }
 
-  if @has_live_clock(name) { fail Refusal.clock_is_running }
+  if @is_under_way(name) { fail Refusal.clock_is_under_way }
   var clock = MatchClock(direction, preset, @time_for(name))
   edit layer = @layers.get(name) else fail Refusal.no_such_layer
   if layer.content is :clock(earlier) { clock.take_over(earlier, @rate) }
   layer.content = :clock(clock)
 }
 
-fn Show.cue(edit self, name: Str, is_running: Bool) {
+fn Show.cue(edit self, name: Str, is_started: Bool) {
   claim if succeeds {
     is_carried_out(
-      if is_running { :start } else { :stop },
+      if is_started { :start } else { :stop },
       (old self).state_of(name),
       @state_of(name),
     )
   }
 
-  @clock_for(name).cue(is_running, @time_for(name))
+  @clock_for(name).cue(is_started, @time_for(name))
 }
 
 fn Show.reset(edit self, name: Str, time: Preset?) {
@@ -258,10 +258,8 @@ fn Show.find_clock(self, name: Str) -> MatchClock? {
   clock
 }
 
-// A clock is live while it's started and counts up or has time left, even if its leader holds it.
-fn Show.has_live_clock(self, name: Str) -> Bool {
-  clock = @find_clock(name) else return false
-  clock.is_running and (clock.direction is :up or clock.reading(@rate, @time_for(name)).ticks > 0)
+fn Show.is_under_way(self, name: Str) -> Bool {
+  @find_clock(name) is some(clock) and clock.is_under_way(@rate, @time_for(name))
 }
 
 // The present frame, in the time that this layer's clock keeps.
@@ -275,7 +273,7 @@ fn Show.leading_clock(self, tie: Tie) -> MatchClock {
 }
 
 // A follower with `hide` is blank while it can't run out before its leader does. This compares
-// frames, since two readings that change on different frames would make it flicker.
+// frames, since two values that change on different frames would make it flicker.
 fn Show.is_hidden(self, name: Str, clock: MatchClock) -> Bool {
   proved require @clock_of(name) == clock
   claim never panics

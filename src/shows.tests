@@ -42,10 +42,10 @@ test "a clock runs whether or not it's on air, and its layer's frame follows it"
   expect show.at(9000) == "a=11:57@80"
 }
 
-test "a shot clock is reset by stopping it first" {
+test "a clock that's under way takes no clock or text until it's stopped" {
   var show = three_layers()
   show.run(0, "clock a down 24; on a; start a")
-  expect show.run(100, each("clock a down 24", "text a 24")) fails Refusal.clock_is_running
+  expect show.run(100, each("clock a down 24", "text a 24")) fails Refusal.clock_is_under_way
   expect show.at(100) == "a=20@100"
   show.run(100, "stop a; clock a down 14; start a")
   expect show.at(125) == "a=13@25"
@@ -55,7 +55,7 @@ test "a started countdown can be replaced from the first frame that shows zero" 
   var show = three_layers()
   show.run(0, "clock a down 2; on a; start a")
   (command, later) = each(("clock a down 24", "a=24@0"), ("text a END", "a=END@100"))
-  expect show.run(49, command) fails Refusal.clock_is_running
+  expect show.run(49, command) fails Refusal.clock_is_under_way
   show.run(50, command)
   expect show.at(100) == later
 }
@@ -90,7 +90,7 @@ test "a leader's stop holds its follower, which keeps its part of a second" {
   var show = tied("down 12:00")
   show.run(10, "stop a")
   expect show.at(99) == "a=12:00@10 b=24@10"
-  expect show.run(99, "clock b down 14") fails Refusal.clock_is_running
+  expect show.run(99, "clock b down 14") fails Refusal.clock_is_under_way
   show.run(100, "start a")
   expect show.at(114) == "a=12:00@24 b=24@24"
   expect show.at(115) == "a=11:59@25 b=23@25"
@@ -175,7 +175,7 @@ test "a reset keeps a follower stopped, and counting the same way" {
 
 test "a reset with no time goes back to the last clock command that was accepted" {
   var show = tied("up 0")
-  expect show.run(10, "reset b 1.4; clock b down 30") fails Refusal.clock_is_running
+  expect show.run(10, "reset b 1.4; clock b down 30") fails Refusal.clock_is_under_way
   show.run(20, "unfollow b; follow b a; reset b")
   expect show.at(20) == "a=0@20 b=24@0"
   show.run(20, "stop b; clock b down 0:30; reset b 14; reset b")
@@ -297,16 +297,16 @@ test "a clock agrees with one that's ticked a frame at a time" (
 ) {
   var show = Show(rate, ["t"])
   show.run(0, "layer a t; clock a {direction.name} {preset}")
-  var now = 0, seconds = Int(preset), part = 0, run = 0, is_running = false, is_on_air = false
+  var now = 0, seconds = Int(preset), part = 0, run = 0, is_started = false, is_on_air = false
   for step in steps {
     match step {
       :start => {
         show.run(now, "start a")
-        is_running = true
+        is_started = true
       }
       :stop => {
         show.run(now, "stop a")
-        is_running = false
+        is_started = false
       }
       :take_on => {
         show.run(now, "on a")
@@ -318,7 +318,7 @@ test "a clock agrees with one that's ticked a frame at a time" (
       }
       :wait(count) => for _ in 0..count {
         now += 1
-        if not is_running { continue }
+        if not is_started { continue }
         run += 1
         part += rate.seconds
         if part < rate.frames { continue }

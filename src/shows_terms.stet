@@ -20,7 +20,7 @@ spec data ClockState {
   direction: Direction,
   preset: Preset,
   full_time: Preset,
-  is_running: Bool,
+  is_started: Bool,
   frames_run: Int,
   value: Reading,
   tenths_below: TenthsLimit?,
@@ -37,9 +37,9 @@ spec fn Show.state_of(self, name: Text) -> ClockState? {
     direction: clock.direction,
     preset: clock.preset,
     full_time: clock.full_time,
-    is_running: clock.is_running,
+    is_started: clock.is_started,
     frames_run: clock.frames_run(now),
-    value: clock.reading(@rate, now),
+    value: clock.value(@rate, now),
     tenths_below: clock.tenths_below,
     face: clock.face(@rate, now),
     frames_left: clock.frames_left(@rate, now),
@@ -48,10 +48,10 @@ spec fn Show.state_of(self, name: Text) -> ClockState? {
 
 // How many of the next `frames` frames this layer's clock should gain.
 spec fn Show.gain(self, name: Text, frames: Int) -> Int {
-  if @state_of(name)?.is_running != true { return 0 }
+  if @state_of(name)?.is_started != true { return 0 }
   leader = @leader_of(name) else return frames
   leading = @state_of(leader) else return 0
-  if leading.is_running { min(frames, leading.frames_left else frames) } else { 0 }
+  if leading.is_started { min(frames, leading.frames_left else frames) } else { 0 }
 }
 
 spec fn Show.should_hide(self, name: Text) -> Bool {
@@ -78,14 +78,15 @@ pub spec fn Show.is_same_but_later(self, earlier: Show) -> Bool {
 spec fn Show.allows(self, command: Command) -> Bool {
   is_built = @layers.has(command.layer)
   clock = @clock_of(command.layer)
-  is_live = @state_of(command.layer) is some(state) and state.is_running and not state.has_run_out()
+  is_under_way =
+    @state_of(command.layer) is some(state) and state.is_started and not state.has_run_out()
   match command.action {
     :build(template) => not is_built and @templates.has(template)
     :set_text(_) => is_built
-      and not is_live
+      and not is_under_way
       and @leader_of(command.layer) is none
       and not @has_followers(command.layer)
-    :set_clock(_, _) => is_built and not is_live
+    :set_clock(_, _) => is_built and not is_under_way
     :start | :stop | :unfollow | :set_tenths(_) => clock is not none
     :follow(leader, _) => clock is not none
       and @clock_of(leader) is not none
@@ -116,7 +117,7 @@ spec fn is_carried_out(action: Action, earlier: ClockState?, later: ClockState?)
       and new.direction == direction
       and new.preset == preset
       and new.full_time == preset
-      and not new.is_running
+      and not new.is_started
       and new.frames_run == 0
       and new.value == preset
       and new.tenths_below == earlier?.tenths_below
@@ -125,12 +126,12 @@ spec fn is_carried_out(action: Action, earlier: ClockState?, later: ClockState?)
       and new.direction == was.direction
       and new.preset == (time else was.full_time)
       and new.full_time == was.full_time
-      and new.is_running == was.is_running
+      and new.is_started == was.is_started
       and new.frames_run == 0
       and new.value == new.preset
       and new.tenths_below == was.tenths_below
     :start | :stop => earlier is some(was)
-      and later == ClockState { ..was, is_running: action is :start }
+      and later == ClockState { ..was, is_started: action is :start }
     :set_tenths(limit) => earlier is some(was)
       and later is some(new)
       and new == ClockState { ..was, tenths_below: limit, face: new.face }
@@ -186,18 +187,18 @@ spec fn spares_stopped_clock(
   show: Show,
 ) -> Bool {
   earlier = was.clock_of(name) else return true
-  if earlier.is_running or frame < show.now { return true }
+  if earlier.is_started or frame < show.now { return true }
   (name == command.layer and command.action is :start | :set_clock(_, _) | :reset(_) | :set_text(_))
     or (show.clock_of(name) is some(later)
-      and not later.is_running
-      and later.reading(show.rate, frame) == earlier.reading(show.rate, show.now))
+      and not later.is_started
+      and later.value(show.rate, frame) == earlier.value(show.rate, show.now))
 }
 
 // Until it has run out, no command takes a started clock away or turns it around, and only a
 // follower's own reset makes it jump. After that, its own `clock` or `text` may too.
 spec fn spares_started_clock(name: Text, command: Command, was: Show, show: Show) -> Bool {
   earlier = was.state_of(name) else return true
-  if not earlier.is_running { return true }
+  if not earlier.is_started { return true }
   is_reset = name == command.layer and command.action is :reset(_)
   is_replaced = name == command.layer and command.action is :set_clock(_, _) | :set_text(_)
   (is_replaced and earlier.has_run_out())

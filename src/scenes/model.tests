@@ -32,7 +32,7 @@ type Steps = List<Step> where it.size <= 40
 data ModelLayer {
   value: Int,
   change: Int = 0,
-  is_running: Bool = false,
+  is_started: Bool = false,
   run: Int = 0,
   aired: Int = 0,
   set_to: Int = 0,
@@ -86,13 +86,13 @@ fn Model.obey(edit self, name: Name, order: Order) {
   leads = @layers.any(other => other.leader == name)
   can_lead = @layers.map(other => other.change != 0 and other.leader is none)
   edit layer = @layers[Int(name)]
-  is_replaceable = not layer.is_running or layer.is_time_up()
+  is_replaceable = not layer.is_started or layer.is_time_up()
   match order {
-    :start | :stop if layer.change != 0 => layer.is_running = order is :start
+    :start | :stop if layer.change != 0 => layer.is_started = order is :start
     :count_up(value) | :count_down(value) if is_replaceable => {
       change = if order is :count_up(_) { 1 } else { -1 }
       layer = ModelLayer { ..layer, value, set_to: value, change, run: 0, last_shown: none }
-      layer.is_running = false
+      layer.is_started = false
     }
     :text(value) if is_replaceable and not leads and layer.leader is none => {
       layer = ModelLayer { value, aired: layer.aired }
@@ -120,10 +120,10 @@ fn Model.obey(edit self, name: Name, order: Order) {
 }
 
 fn Model.tick(edit self) {
-  is_playing = @layers.map(layer => layer.is_running and not layer.is_time_up())
+  is_playing = @layers.map(layer => layer.is_started and not layer.is_time_up())
   for edit layer in @layers {
     layer.aired += 1
-    if not layer.is_running { continue }
+    if not layer.is_started { continue }
     if layer.leader is some(leader) and not is_playing[Int(leader)] { continue }
     layer.run += 1
     if layer.run % 25 == 0 { layer.value = max(layer.value + layer.change, 0) }
@@ -185,7 +185,7 @@ test "through any commands and crashes, the picture is a plain model's" (steps: 
     keeper.type_text("layer score sponsor\ntext score 0\non score\n")
     var model = Model {
       layers: [
-        ModelLayer { value: 0, change: 1, is_running: true },
+        ModelLayer { value: 0, change: 1, is_started: true },
         ModelLayer { value: 3, set_to: 3, change: -1 },
         ModelLayer { value: 0 },
       ],
