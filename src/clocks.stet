@@ -7,7 +7,7 @@
 // leader holds it or it's at zero, and *under way* while it's started and hasn't run out.
 
 import ./frames { Frames, Rate }
-import ./readings { Preset, Reading, Ticks }
+import ./readings { Preset, Reading, Ticks, TicksPerSecond }
 
 pub type Direction = up | down
 pub type TenthsLimit = Int where 1 <= it <= 60  // In seconds.
@@ -120,6 +120,13 @@ pub fn MatchClock.retime(edit self, own_now: Frames, now: Frames) {
   self = MatchClock { ..self, cued_at: now, run_before_cue: @frames_run(own_now) }
 }
 
+// The whole seconds or tenths in the frames that it has run.
+fn MatchClock.ticks_run(self, rate: Rate, now: Frames, per_second: TicksPerSecond) -> Ticks {
+  require @cued_at <= now
+
+  @frames_run(now) * rate.seconds * per_second / rate.frames
+}
+
 // The last digit changes once a whole tick has run, so a countdown shows 0 only when time is up.
 pub fn MatchClock.value(self, rate: Rate, now: Frames) -> Reading {
   require @cued_at <= now
@@ -131,7 +138,7 @@ pub fn MatchClock.value(self, rate: Rate, now: Frames) -> Reading {
       == max(@preset.ticks - whole_ticks(@frames_run(now), rate, @preset.has_tenths), 0)
   }
 
-  ticks_run = @frames_run(now) * rate.seconds * @preset.ticks_per_second() / rate.frames
+  ticks_run = @ticks_run(rate, now, @preset.ticks_per_second())
   ticks = match @direction {
     :up => @preset.ticks + ticks_run
     :down => max(@preset.ticks - ticks_run, 0)
@@ -163,7 +170,7 @@ fn MatchClock.tenths_shown(self, rate: Rate, now: Frames) -> Ticks? {
   require @cued_at <= now
 
   if @direction is :up or @preset.has_tenths { return none }
-  left = max(@preset.ticks * 10 - @frames_run(now) * rate.seconds * 10 / rate.frames, 0)
+  left = max(@preset.ticks * 10 - @ticks_run(rate, now, per_second: 10), 0)
   is_near_end = @tenths_below is some(limit) and left < limit * 10
   is_finishing_second = @tenths_until_seconds is some(seconds) and left > seconds * 10
   if is_near_end or is_finishing_second { left } else { none }

@@ -3,11 +3,12 @@
 // A tick is the step of the last digit: a tenth if the reading has tenths, or else a second.
 pub data Reading { ticks: Ticks, has_minutes: Bool, has_tenths: Bool }
 pub type Ticks = Int where it >= 0
+pub type TicksPerSecond = Int where 1 <= it <= 10
 
 // A reading that leaves a clock room to count up from, however long it runs.
 pub type Preset = Reading where it.ticks <= 1 << 56
 
-pub fn Reading.ticks_per_second(self) -> Int {
+pub fn Reading.ticks_per_second(self) -> TicksPerSecond {
   if @has_tenths { 10 } else { 1 }
 }
 
