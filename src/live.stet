@@ -6,6 +6,7 @@ import tasks
 import ./commands
 import ./frames { Frames, Rate }
 import ./playout { Playout }
+import ./printer { Printer }
 import ./renderer { Graphics, Renderer, answer_limit }
 import ./reports { Backlog }
 import ./shows { LayerState, Show }
@@ -132,8 +133,6 @@ fn wait_out_last_restart(reported_at: MonotonicTime) {
   }
 }
 
-type Output = picture(Text) | down
-
 // Frames that go by while the renderer or the output is slow are dropped, and not made up later.
 fn draw_frames(renderer: Renderer, rate: Rate, began: MonotonicTime) {
   // The renderer gets the show's latest layers, worked out after any wait for it to restart.
@@ -148,29 +147,27 @@ fn draw_frames(renderer: Renderer, rate: Rate, began: MonotonicTime) {
   // One Playout lasts the whole match, since a new one would reset a renderer that's working.
   claim Playout.new.calls.size <= 1
 
-  var playout = Playout(), printed: Output? = none, printed_at = began
+  var playout = Playout(), printer = Printer()
   loop {
-    // Loading the templates may take any time, but only once the operator knows that it's down.
-    if printed == :down {
-      tasks.cancel_when(() => playout.recover(renderer), () => wait_out_last_restart(printed_at))
-    } else {
-      tasks.limit_waits(answer_limit, () => playout.recover(renderer))
-    }
-
+    recover(edit playout, renderer, printer.down_since())
     Snapshot { frame, layers, is_last } = Live.snapshot()
-    output = playout.draw(renderer, layers).map(rows => Output.picture(rows)) else :down
-    if printed != output {
-      io.write_stdout(match output {
-        :picture(rows) => "frame {frame}\n{rows}"
-        :down => "frame {frame}: the renderer is down\n"
-      })
-
-      printed = output
-      printed_at = Clock.monotonic()
+    printer.print(frame, playout.draw(renderer, layers))
+    if is_last and not (printer.down_since() is some(at) and Live.last_wait_left(at) > 0s) {
+      return
     }
 
-    if is_last and (printed != :down or Live.last_wait_left(printed_at) <= 0s) { return }
-    next_frame = began + rate.start_of(frame + 1)
-    if tasks.sleep(next_frame - Clock.monotonic()) is not :woke { return }
+    if not sleep_until(began + rate.start_of(frame + 1)) { return }
   }
 }
+
+// Loading the templates may take any time, but only once the operator knows that it's down.
+fn recover(edit playout: Playout, renderer: Renderer, down_since: MonotonicTime?) {
+  if down_since is some(reported_at) {
+    tasks.cancel_when(() => playout.recover(renderer), () => wait_out_last_restart(reported_at))
+  } else {
+    tasks.limit_waits(answer_limit, () => playout.recover(renderer))
+  }
+}
+
+// Returns false if the task is canceled first.
+fn sleep_until(time: MonotonicTime) -> Bool { tasks.sleep(time - Clock.monotonic()) is :woke }
