@@ -4,6 +4,7 @@
 import io
 import tasks
 import ./commands
+import ./ending { Input, InputState }
 import ./frames { Frames, Rate }
 import ./playout { Playout }
 import ./printer { Printer }
@@ -12,21 +13,16 @@ import ./reports { Backlog }
 import ./shows { LayerState, Show }
 
 // What the tasks share. No method waits, so the show's frames never go backward.
-type Desk { show: Show, began: MonotonicTime, closed_at: MonotonicTime? = none }
+type Desk { show: Show, began: MonotonicTime }
 
-type Snapshot { frame: Frames, layers: List<LayerState>, is_last: Bool }
+type Snapshot { frame: Frames, layers: List<LayerState> }
   claim @layers.all_distinct(layer => layer.name)
 
-shared port Live = Desk { obey, close, has_closed, last_wait_left, snapshot }
-
-const closing = tasks.Notify.new()
-
-// How long the last picture waits for a restart. With a call that hangs before that and another
-// after it, the keeper still exits within 15 seconds of its input's end.
-const last_restart_limit = 10s
+shared port Live = Desk { obey, snapshot }
 
 fn Desk.catch_up(edit self) {
-  claim @show.is_same_but_later(old @show) and @began == old @began and @closed_at == old @closed_at
+  claim @show.is_same_but_later(old @show) and @began == old @began
+  claim never uses Input
   claim last Clock.monotonic returned time and @show.now == @show.rate.frame_at(time - @began)
 
   @show.advance(@show.rate.frame_at(Clock.monotonic() - @began))
@@ -34,7 +30,8 @@ fn Desk.catch_up(edit self) {
 
 // Returns the reason if the line is refused.
 fn Desk.obey(edit self, line: [u8]) -> LogLine? {
-  claim @began == old @began and @closed_at == old @closed_at
+  claim @began == old @began
+  claim never uses Input
 
   // A command is carried out once, as it was read, on the frame that's going out.
   claim Show.apply.calls.size == if commands.parse(line) returns some(_) { 1 } else { 0 }
@@ -58,27 +55,13 @@ fn Desk.obey(edit self, line: [u8]) -> LogLine? {
   none
 }
 
-fn Desk.close(edit self) {
-  @closed_at = Clock.monotonic()
-  closing.wake_all()
-}
-
-fn Desk.has_closed(self) -> Bool { @closed_at is not none }
-
-// The wait runs from the input's end, or from the report that the renderer is down if that's later.
-// It's one wait, however many restarts fail during it.
-fn Desk.last_wait_left(self, reported_at: MonotonicTime) -> Duration {
-  closed_at = @closed_at else panic("only the last picture has this wait")
-  max(closed_at, reported_at) + last_restart_limit - Clock.monotonic()
-}
-
 fn Desk.snapshot(edit self) -> Snapshot {
   claim @show.is_same_but_later(old @show) and @began == old @began
   claim last Clock.monotonic returned time and @show.now == @show.rate.frame_at(time - @began)
   claim result.frame == @show.now and result.layers == @show.on_air()
 
   @catch_up()
-  Snapshot { frame: @show.now, layers: @show.on_air(), is_last: @has_closed() }
+  Snapshot { frame: @show.now, layers: @show.on_air() }
 }
 
 // Runs until standard input ends, and returns the number of lines that were refused.
@@ -101,7 +84,7 @@ fn run_match(renderer: Renderer, rate: Rate) -> Int {
 
   show = Show(rate, renderer.template_names())
   began = Clock.monotonic()
-  with Live = Desk { show, began } {
+  with Live = Desk { show, began }, Input = InputState() {
     (refused, _, _) =
       tasks.all(take_commands, () => draw_frames(renderer, rate, began), reports.write_as_added)
     refused
@@ -122,15 +105,9 @@ fn take_commands() -> Int {
     }
   })
 
-  Live.close()
+  Input.end()
   reports.close()
   refused
-}
-
-fn wait_out_last_restart(reported_at: MonotonicTime) {
-  if closing.wait_until(forever, () => Live.has_closed()) {
-    _ = tasks.sleep(Live.last_wait_left(reported_at))
-  }
 }
 
 // Frames that go by while the renderer or the output is slow are dropped, and not made up later.
@@ -150,12 +127,10 @@ fn draw_frames(renderer: Renderer, rate: Rate, began: MonotonicTime) {
   var playout = Playout(), printer = Printer()
   loop {
     recover(edit playout, renderer, printer.down_since())
-    Snapshot { frame, layers, is_last } = Live.snapshot()
+    has_every_command = Input.has_ended()
+    Snapshot { frame, layers } = Live.snapshot()
     printer.print(frame, playout.draw(renderer, layers))
-    if is_last and not (printer.down_since() is some(at) and Live.last_wait_left(at) > 0s) {
-      return
-    }
-
+    if has_every_command and ending.is_over(printer.down_since()) { return }
     if not sleep_until(began + rate.start_of(frame + 1)) { return }
   }
 }
@@ -163,7 +138,7 @@ fn draw_frames(renderer: Renderer, rate: Rate, began: MonotonicTime) {
 // Loading the templates may take any time, but only once the operator knows that it's down.
 fn recover(edit playout: Playout, renderer: Renderer, down_since: MonotonicTime?) {
   if down_since is some(reported_at) {
-    tasks.cancel_when(() => playout.recover(renderer), () => wait_out_last_restart(reported_at))
+    tasks.cancel_when(() => playout.recover(renderer), () => ending.wait_for_deadline(reported_at))
   } else {
     tasks.limit_waits(answer_limit, () => playout.recover(renderer))
   }
