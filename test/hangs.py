@@ -1,21 +1,16 @@
 #!/usr/bin/env python3
 """Hangs the real renderer, inside its library and from outside, and checks what goes on air and when."""
-import collections
 import concurrent.futures
-import contextlib
 import os
-import queue
 import re
 import shutil
 import signal
 import subprocess
 import sys
-import tempfile
-import threading
 import time
 import traceback
 
-from processes import renderer_processes
+from keepers import Keeper, set_time_limit, skip_without_proc
 
 RATE, LOOP = 25, 1000
 PROJECT = os.path.join(os.path.dirname(os.path.abspath(__file__)), "..")
@@ -28,8 +23,6 @@ template fault 0 2 left\nstep 1 "_"
 template a 0 3 left\nstep 1 "aa"
 template b 1 3 left\nstep 1 "bb"
 """
-
-Frame = collections.namedtuple("Frame", "arrived number rows")  # It has no rows if the renderer is down.
 
 
 def with_entry_hook(header):
@@ -53,48 +46,11 @@ def tenths(frames):
     return f"{frames // RATE}.{frames * 10 // RATE % 10}"
 
 
-class Match:
-    """A keeper with two running clocks, whose frames are read as they come."""
+class Match(Keeper):
+    """A keeper with two running clocks. Only the FAULTY program can be given a fault."""
 
-    def __init__(self, program, fault=""):
-        with tempfile.NamedTemporaryFile("w", dir=".", delete=False) as file:
-            file.write(f"#!{fault}\n{TEMPLATES}")
-        self.keeper = subprocess.Popen(
-            [program, file.name], stdin=subprocess.PIPE, stdout=subprocess.PIPE, text=True)
-        self.frames = queue.Queue()
-        self.reader = threading.Thread(target=self.read_frames, daemon=True)
-        self.reader.start()
-
-    def __enter__(self):
-        return self
-
-    def __exit__(self, *_):
-        with contextlib.suppress(ProcessLookupError):
-            for process in renderer_processes(self.keeper):
-                os.kill(process, signal.SIGKILL)
-        self.keeper.kill()
-
-    def read_frames(self):
-        for header in self.keeper.stdout:
-            is_down = header.endswith(": the renderer is down\n")
-            rows = None if is_down else [self.keeper.stdout.readline().rstrip("\n") for _ in range(4)]
-            self.frames.put(Frame(time.monotonic(), int(header.split()[1].rstrip(":")), rows))
-
-    def next_frame(self):
-        try:
-            return self.frames.get(timeout=10)
-        except queue.Empty:
-            raise AssertionError("nothing was printed") from None
-
-    def send(self, *commands):
-        self.keeper.stdin.write("".join(f"{command}\n" for command in commands))
-        self.keeper.stdin.flush()
-        return time.monotonic()
-
-    def signal_renderer(self, kind):
-        [process] = renderer_processes(self.keeper)
-        os.kill(process, kind)
-        return time.monotonic()
+    def __init__(self, program=None, fault=""):
+        super().__init__(f"#!{fault}\n{TEMPLATES}", program=program)
 
     def start(self):
         names = ["fault", "game", "shot", "a", "b"]
@@ -126,16 +82,16 @@ class Match:
             self.last = self.next_frame()
 
     def expect_unbroken(self, seconds):
-        renderers, until = renderer_processes(self.keeper), time.monotonic() + seconds
+        renderers, until = self.renderers(), time.monotonic() + seconds
         while self.last.arrived < until:
             self.last = self.next_frame()
             assert self.last.rows and self.last.rows[3] == "abb", self.last
-        assert renderer_processes(self.keeper) == renderers
+        assert self.renderers() == renderers
 
     def expect_exit(self, code):
-        renderers = renderer_processes(self.keeper)
-        self.keeper.stdin.close()
-        assert self.keeper.wait(15) == code, self.keeper.returncode
+        renderers = self.renderers()
+        self.end_input()
+        self.expect_exit_code(code)
         time.sleep(0.5)
         assert not any(os.path.exists(f"/proc/{process}/exe") for process in renderers), "a renderer is left"
 
@@ -147,10 +103,10 @@ class Match:
 
     def end_with(self, *commands):
         self.send(*commands, "text fault FINAL 99")
-        self.keeper.stdin.close()
+        self.end_input()
 
     def expect_last_picture(self, stack):
-        assert self.keeper.wait(15) == 0, self.keeper.returncode
+        self.expect_exit_code(0)
         self.reader.join()
         frames = list(self.frames.queue)
         assert [frame.rows and frame.rows[2:] for frame in frames[-2:]] == [None, ["FINAL 99", stack]], frames
@@ -185,9 +141,9 @@ def check_stuck_again():
 def check_stuck_first_reset():
     with Match(FAULTY, "stuck reset") as match:
         assert match.next_frame().rows is None
-        renderers = renderer_processes(match.keeper)
+        renderers = match.renderers()
         time.sleep(2)
-        assert set(renderer_processes(match.keeper)).isdisjoint(renderers)
+        assert set(match.renderers()).isdisjoint(renderers)
         match.expect_exit(0)
 
 
@@ -217,7 +173,7 @@ def check_slow_load():
 
 
 def check_frozen(release):
-    with Match(os.environ["PROGRAM"]) as match:
+    with Match() as match:
         match.start()
         hung = match.signal_renderer(signal.SIGSTOP)
         match.send("text fault old", "off a", "on a")
@@ -235,9 +191,9 @@ def check_frozen(release):
 
 
 def check_killed_at_end():
-    with Match(os.environ["PROGRAM"]) as match:
+    with Match() as match:
         match.start()
-        [renderer] = renderer_processes(match.keeper)
+        [renderer] = match.renderers()
         match.await_fresh_frame()
         os.kill(renderer, signal.SIGKILL)
         match.end_with()
@@ -245,14 +201,14 @@ def check_killed_at_end():
 
 
 def check_frozen_at_end(release):
-    with Match(os.environ["PROGRAM"]) as match:
+    with Match() as match:
         match.start()
-        [renderer] = renderer_processes(match.keeper)
+        [renderer] = match.renderers()
         match.await_fresh_frame()
         os.kill(renderer, signal.SIGSTOP)
         match.end_with()
         time.sleep(4)
-        assert match.keeper.poll() is None, "the keeper didn't wait"
+        assert match.process.poll() is None, "the keeper didn't wait"
         os.kill(renderer, release)
         match.expect_last_picture("abb")
 
@@ -267,7 +223,8 @@ def check_stuck_at_end():
         match.expect_last_picture("aa")
 
 
-signal.alarm(200)  # Each keeper ends when its input does.
+skip_without_proc()
+set_time_limit(200)
 FAULTY = build_with_faults()
 CALLS = ["take_off", "build", "set_text", "set_frame", "take_on", "draw"]
 CHECKS = [
