@@ -2,28 +2,39 @@
  * A layer's text that begins with ! sets the fault, as does a template file that begins with #!.
  *   !stuck CALL   the next such call loops without end, inside the library
  *   !late CALL    the next such call is held up on its way in, so that later ones overtake it
+ *   !late CALL except LAYER...   the same, for the next such call that isn't on one of those layers
  *   !slow CALL    the next three such calls are each answered just in time
  *   !slow load    loading the templates takes longer than any call may */
 #include <stdbool.h>
 #include <string.h>
 #include <unistd.h>
 
-static char fault[32];
+static struct {
+  char kind[16], call[16], spared_layers[64];
+} fault;
 
-static void set_fault(const char *text) { sscanf(text, "!%31[^\n]", fault); }
-
-static bool is_fault(const char *kind, const char *call) {
-  char name[sizeof fault];
-  snprintf(name, sizeof name, "%s %s", kind, call);
-  return strcmp(fault, name) == 0;
+static void set_fault(const char *text) {
+  if (*text != '!') return;
+  memset(&fault, 0, sizeof fault);
+  sscanf(text, "!%15s %15s except %63[^\n]", fault.kind, fault.call, fault.spared_layers);
 }
 
-/* hangs.py puts this at the top of each of the glue's calls. It passes over two layers, on which a late
- * call could do no harm that shows. */
+static bool is_fault(const char *kind, const char *call) {
+  return strcmp(fault.kind, kind) == 0 && strcmp(fault.call, call) == 0;
+}
+
+static bool is_spared(const char *layer) {
+  char word[sizeof fault.spared_layers];
+  int size;
+  for (const char *rest = fault.spared_layers; sscanf(rest, "%s%n", word, &size) == 1; rest += size)
+    if (strcmp(word, layer) == 0) return true;
+  return false;
+}
+
+/* hangs.py puts this at the top of each of the glue's calls. `layer` is empty if the call has none. */
 static void on_entry(const char *call, const char *layer) {
   static int late_calls;
-  if (strcmp(layer, "fault") == 0 || strcmp(layer, "b") == 0) return;
-  if (is_fault("late", call) && late_calls++ == 0) usleep(1500000);
+  if (is_fault("late", call) && !is_spared(layer) && late_calls++ == 0) usleep(1500000);
 }
 
 static void in_library(const char *call) {
@@ -33,7 +44,8 @@ static void in_library(const char *call) {
 }
 
 static void before_load(FILE *file) {
-  fscanf(file, "#!%31[^\n]", fault);
+  char text[128];
+  if (fscanf(file, "#%127[^\n]", text) == 1) set_fault(text);
   rewind(file);
   if (is_fault("slow", "load")) sleep(3);
 }

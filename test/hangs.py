@@ -232,7 +232,9 @@ CHECKS = [
     (check_stuck_again,), (check_stuck_first_reset,), (check_late_first_reset,),
     (check_killed_at_end,), (check_stuck_at_end,),
     (check_frozen_at_end, signal.SIGCONT), (check_frozen_at_end, signal.SIGKILL),
-    *((check_hang, f"{kind} {call}") for call in CALLS for kind in ["stuck", "late"])]
+    *((check_hang, f"stuck {call}") for call in CALLS),
+    # On the layers `fault` and `b`, a late call could do no harm that shows.
+    *((check_hang, f"late {call} except fault b") for call in CALLS)]
 with concurrent.futures.ThreadPoolExecutor(4) as pool:
     runs = [pool.submit(*check) for check in CHECKS]
 for (check, *arguments), run in zip(CHECKS, runs):
