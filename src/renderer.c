@@ -75,14 +75,15 @@ static StetOutcome renderer_Renderer_reset(Renderer *self, StetOutcome ok(void))
 }
 
 // Returns false, without the lock, if the call is too late or there's no screen yet.
-static bool lock_screen(Renderer *self) {
+static bool enter_library_if_reset(Renderer *self) {
   if (!enter_library(self)) return false;
   if (self->screen) return true;
   leave_library(self);
   return false;
 }
 
-static StetOutcome unlock_with(Renderer *self, cg_status status, StetOutcome ok(void)) {
+// Returns the call's outcome for the status that the library gave.
+static StetOutcome leave_library_with(Renderer *self, cg_status status, StetOutcome ok(void)) {
   leave_library(self);
   switch (status) {
     case CG_OK: return ok();
@@ -93,32 +94,32 @@ static StetOutcome unlock_with(Renderer *self, cg_status status, StetOutcome ok(
 }
 
 static StetOutcome renderer_Renderer_build(Renderer *self, Text layer, Text template, StetOutcome ok(void)) {
-  if (!lock_screen(self)) return fail_with_Refusal(Refusal_needs_reset);
-  return unlock_with(self, cg_build(self->screen, layer.data, template.data), ok);
+  if (!enter_library_if_reset(self)) return fail_with_Refusal(Refusal_needs_reset);
+  return leave_library_with(self, cg_build(self->screen, layer.data, template.data), ok);
 }
 
 static StetOutcome renderer_Renderer_set_text(Renderer *self, Text layer, Text text, StetOutcome ok(void)) {
-  if (!lock_screen(self)) return fail_with_Refusal(Refusal_needs_reset);
-  return unlock_with(self, cg_set_text(self->screen, layer.data, text.data), ok);
+  if (!enter_library_if_reset(self)) return fail_with_Refusal(Refusal_needs_reset);
+  return leave_library_with(self, cg_set_text(self->screen, layer.data, text.data), ok);
 }
 
 static StetOutcome renderer_Renderer_set_frame(Renderer *self, Text layer, int64_t frame, StetOutcome ok(void)) {
-  if (!lock_screen(self)) return fail_with_Refusal(Refusal_needs_reset);
-  return unlock_with(self, cg_set_frame(self->screen, layer.data, (uint64_t)frame), ok);
+  if (!enter_library_if_reset(self)) return fail_with_Refusal(Refusal_needs_reset);
+  return leave_library_with(self, cg_set_frame(self->screen, layer.data, (uint64_t)frame), ok);
 }
 
 static StetOutcome renderer_Renderer_take_on(Renderer *self, Text layer, StetOutcome ok(void)) {
-  if (!lock_screen(self)) return fail_with_Refusal(Refusal_needs_reset);
-  return unlock_with(self, cg_take_on(self->screen, layer.data), ok);
+  if (!enter_library_if_reset(self)) return fail_with_Refusal(Refusal_needs_reset);
+  return leave_library_with(self, cg_take_on(self->screen, layer.data), ok);
 }
 
 static StetOutcome renderer_Renderer_take_off(Renderer *self, Text layer, StetOutcome ok(void)) {
-  if (!lock_screen(self)) return fail_with_Refusal(Refusal_needs_reset);
-  return unlock_with(self, cg_take_off(self->screen, layer.data), ok);
+  if (!enter_library_if_reset(self)) return fail_with_Refusal(Refusal_needs_reset);
+  return leave_library_with(self, cg_take_off(self->screen, layer.data), ok);
 }
 
 static StetOutcome renderer_Renderer_draw(Renderer *self, StetOutcome ok(Text result)) {
-  if (!lock_screen(self)) return fail_with_Refusal(Refusal_needs_reset);
+  if (!enter_library_if_reset(self)) return fail_with_Refusal(Refusal_needs_reset);
   char *data;
   size_t size;
   FILE *output = open_memstream(&data, &size);
