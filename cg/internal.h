@@ -30,15 +30,9 @@ struct cg_templates {
 
 const cg_template *cg_find_template(const cg_templates *templates, const char *name);
 
-/* Returns the size of the text's first `count` characters, less any number that goes on after them.
+/* Returns `cut`, an offset in the text, or the start of the number that a cut there would split.
  * A number is a run of digits, with any single character but a space that's between two of them. */
-size_t cg_size_before_cut(const char *text, size_t size, size_t count);
-
-static inline size_t cg_character_size(const char *character) {
-  size_t size = 1;
-  while ((character[size] & 0xc0) == 0x80) size++;
-  return size;
-}
+size_t cg_cut_outside_number(const char *text, size_t size, size_t cut);
 
 static inline void *cg_allocated(void *memory) {
   if (!memory) abort();

@@ -1,6 +1,7 @@
 /* Finds where a text can be cut without splitting a number. */
 #include <stdbool.h>
 #include "internal.h"
+#include "utf8.h"
 
 /* Unicode 17's decimal digits (category Nd) come in runs of ten, which begin at these code points.
  * They have to be in order. */
@@ -14,41 +15,26 @@ static const uint32_t ZEROS[] = {
   0x1d7ec, 0x1d7f6, 0x1e140, 0x1e2f0, 0x1e4f0, 0x1e5f1, 0x1e950, 0x1fbf0,
 };
 
-static uint32_t code_point(const char *character) {
-  size_t size = cg_character_size(character);
-  uint32_t code = (unsigned char)character[0];
-  if (size > 1) code &= size == 2 ? 0x1f : size == 3 ? 0x0f : 0x07;
-  for (size_t i = 1; i < size; i++) code = code << 6 | (character[i] & 0x3f);
-  return code;
-}
-
 static int compare_with_run(const void *code, const void *zero) {
   uint32_t wanted = *(const uint32_t *)code, first = *(const uint32_t *)zero;
   return wanted < first ? -1 : wanted >= first + 10;
 }
 
 static bool is_digit(const char *character) {
-  uint32_t code = code_point(character);
+  uint32_t code = utf8_code_point(character);
   return bsearch(&code, ZEROS, sizeof ZEROS / sizeof *ZEROS, sizeof *ZEROS, compare_with_run) != NULL;
-}
-
-static const char *previous(const char *text, const char *character) {
-  do character--;
-  while (character > text && (*character & 0xc0) == 0x80);
-  return character;
 }
 
 static bool is_in_number(const char *text, const char *end, const char *character) {
   if (is_digit(character)) return true;
-  const char *next = character + cg_character_size(character);
-  return *character != ' ' && character > text && next < end && is_digit(previous(text, character)) &&
+  const char *next = utf8_next(character);
+  return *character != ' ' && character > text && next < end && is_digit(utf8_previous(text, character)) &&
          is_digit(next);
 }
 
-size_t cg_size_before_cut(const char *text, size_t size, size_t count) {
-  const char *cut = text, *end = text + size;
-  for (; count > 0 && cut < end; count--) cut += cg_character_size(cut);
-  if (cut < end && is_in_number(text, end, cut))
-    while (cut > text && is_in_number(text, end, previous(text, cut))) cut = previous(text, cut);
-  return (size_t)(cut - text);
+size_t cg_cut_outside_number(const char *text, size_t size, size_t cut) {
+  const char *at = text + cut, *end = text + size;
+  if (at < end && is_in_number(text, end, at))
+    while (at > text && is_in_number(text, end, utf8_previous(text, at))) at = utf8_previous(text, at);
+  return (size_t)(at - text);
 }

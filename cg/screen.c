@@ -3,6 +3,7 @@
 #include <stdbool.h>
 #include <string.h>
 #include "internal.h"
+#include "utf8.h"
 
 typedef struct {
   char *name, *text;
@@ -96,14 +97,8 @@ typedef struct {
 
 static const char CUT_MARK[] = "…";
 
-static size_t character_count(const char *text, size_t size) {
-  size_t count = 0;
-  for (size_t at = 0; at < size; at += cg_character_size(text + at)) count++;
-  return count;
-}
-
 static void put_text(cg_pen *pen, const char *text, size_t size) {
-  for (size_t at = 0; at < size && pen->next < pen->end; at += cg_character_size(text + at)) {
+  for (size_t at = 0; at < size && pen->next < pen->end; at += utf8_character_size(text + at)) {
     if (!*pen->next) *pen->next = text + at;
     pen->next++;
   }
@@ -122,7 +117,7 @@ static const char *art_at(const cg_template *template, uint64_t frame) {
 
 /* Art with no room is dropped. A cut outside a number fills the room, and so leaves none for a mark. */
 static void put_art(cg_pen *pen, const char *art, size_t size) {
-  size_t kept = cg_size_before_cut(art, size, (size_t)(pen->end - pen->next));
+  size_t kept = cg_cut_outside_number(art, size, utf8_size_of_first(art, size, (size_t)(pen->end - pen->next)));
   put_text(pen, art, kept);
   if (kept == size) return;
   put_text(pen, CUT_MARK, strlen(CUT_MARK));
@@ -139,10 +134,10 @@ static void put_field(cg_pen *pen, size_t width, cg_alignment alignment, const c
   while (room < to_end && !pen->next[room]) room++;
 
   size_t size = strlen(text);
-  bool is_cut = character_count(text, size) > room;
-  if (is_cut) size = cg_size_before_cut(text, size, room - 1);
+  bool is_cut = utf8_character_count(text, size) > room;
+  if (is_cut) size = cg_cut_outside_number(text, size, utf8_size_of_first(text, size, room - 1));
 
-  size_t needed = character_count(text, size) + is_cut;
+  size_t needed = utf8_character_count(text, size) + is_cut;
   size_t spare = width > needed ? width - needed : 0;
   size_t before = alignment == CG_LEFT ? 0 : alignment == CG_CENTER ? spare / 2 : spare;
   put_blanks(pen, before);
@@ -165,7 +160,7 @@ static void put_layer(cg_pen *pen, const cg_layer *layer) {
 static void write_row(const cg_cell *cells, size_t count, FILE *output) {
   while (count > 0 && (!cells[count - 1] || *cells[count - 1] == ' ')) count--;
   for (size_t i = 0; i < count; i++) {
-    if (cells[i]) fwrite(cells[i], 1, cg_character_size(cells[i]), output);
+    if (cells[i]) fwrite(cells[i], 1, utf8_character_size(cells[i]), output);
     else putc(' ', output);
   }
   putc('\n', output);
@@ -175,7 +170,7 @@ static void write_row(const cg_cell *cells, size_t count, FILE *output) {
  * after them. */
 static size_t own_end(const cg_layer *layer, size_t columns) {
   const char *art = art_at(layer->template, layer->frame);
-  size_t end = (size_t)layer->template->column + character_count(art, strlen(art));
+  size_t end = (size_t)layer->template->column + utf8_character_count(art, strlen(art));
   return end < columns ? end : columns;
 }
 
