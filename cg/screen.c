@@ -97,6 +97,8 @@ typedef struct {
 
 static const char CUT_MARK[] = "…";
 
+static size_t cells_left(const cg_pen *pen) { return (size_t)(pen->end - pen->next); }
+
 static void put_text(cg_pen *pen, const char *text, size_t size) {
   for (size_t at = 0; at < size && pen->next < pen->end; at += utf8_character_size(text + at)) {
     if (!*pen->next) *pen->next = text + at;
@@ -115,19 +117,22 @@ static const char *art_at(const cg_template *template, uint64_t frame) {
   return step->art;
 }
 
-/* Art with no room is dropped. A cut outside a number fills the room, and so leaves none for a mark. */
+/* Art with no room is dropped with no mark, unless that would split a number. Then a mark and blanks
+ * take the cells of the number's first part. */
 static void put_art(cg_pen *pen, const char *art, size_t size) {
-  size_t kept = cg_cut_outside_number(art, size, utf8_size_of_first(art, size, (size_t)(pen->end - pen->next)));
+  size_t fitting = utf8_size_of_first(art, size, cells_left(pen));
+  size_t kept = cg_cut_outside_number(art, size, fitting);
   put_text(pen, art, kept);
-  if (kept == size) return;
-  put_text(pen, CUT_MARK, strlen(CUT_MARK));
-  put_blanks(pen, (size_t)(pen->end - pen->next));
+  if (kept < fitting) {
+    put_text(pen, CUT_MARK, strlen(CUT_MARK));
+    put_blanks(pen, cells_left(pen));
+  }
 }
 
 /* The field grows to fit its text, as far as the pen's end or a layer above. Text that still doesn't
  * fit is marked as cut, never inside a number, since part of a score or a clock would be wrong. */
 static void put_field(cg_pen *pen, size_t width, cg_alignment alignment, const char *text) {
-  size_t to_end = (size_t)(pen->end - pen->next);
+  size_t to_end = cells_left(pen);
   if (to_end == 0) return;
   if (width > to_end) width = to_end;
   size_t room = width;
@@ -146,8 +151,7 @@ static void put_field(cg_pen *pen, size_t width, cg_alignment alignment, const c
   put_blanks(pen, spare - before);
 }
 
-static void put_layer(cg_pen *pen, const cg_layer *layer) {
-  const char *art = art_at(layer->template, layer->frame);
+static void put_layer(cg_pen *pen, const cg_layer *layer, const char *art) {
   const char *field = art + strcspn(art, "_");
   put_art(pen, art, (size_t)(field - art));
   if (!*field) return;
@@ -166,38 +170,52 @@ static void write_row(const cg_cell *cells, size_t count, FILE *output) {
   putc('\n', output);
 }
 
-/* A layer's own cells are those that its art takes on this frame if its text fits. Returns the column
- * after them. */
-static size_t own_end(const cg_layer *layer, size_t columns) {
-  const char *art = art_at(layer->template, layer->frame);
-  size_t end = (size_t)layer->template->column + utf8_character_count(art, strlen(art));
-  return end < columns ? end : columns;
+/* Where a layer is on this frame. Cells are numbered row by row. Its own cells, from `start` up to
+ * `own_end`, are those that its art takes if its text fits. */
+typedef struct {
+  const cg_layer *layer;
+  const char *art;
+  size_t start, own_end, row_end;
+} cg_placement;
+
+/* Fills in a placement for each layer that's on air, from the top down, and returns their count. */
+static size_t place_layers(const cg_screen *screen, cg_placement *placements) {
+  size_t columns = (size_t)screen->templates->columns, count = 0;
+  for (size_t i = screen->layer_count; i > 0; i--) {
+    const cg_layer *layer = &screen->layers[i - 1];
+    if (!layer->is_on_air) continue;
+    const char *art = art_at(layer->template, layer->frame);
+    size_t row_start = (size_t)layer->template->row * columns, row_end = row_start + columns;
+    size_t start = row_start + (size_t)layer->template->column;
+    size_t art_end = start + utf8_character_count(art, strlen(art));
+    placements[count++] = (cg_placement){layer, art, start, art_end < row_end ? art_end : row_end, row_end};
+  }
+  return count;
 }
 
-/* Returns a flag for each cell, row by row, which says whether it's the own cell of a layer on air. */
-static bool *find_owned_cells(const cg_screen *screen, size_t columns, size_t rows) {
-  bool *is_owned = cg_allocated(calloc(columns * rows, sizeof *is_owned));
-  for (size_t i = 0; i < screen->layer_count; i++) {
-    const cg_layer *layer = &screen->layers[i];
-    if (!layer->is_on_air) continue;
-    size_t row = (size_t)layer->template->row * columns, end = own_end(layer, columns);
-    for (size_t column = (size_t)layer->template->column; column < end; column++) is_owned[row + column] = true;
-  }
+/* Returns a flag for each cell, which says whether it's the own cell of one of these layers. */
+static bool *find_owned_cells(const cg_placement *placements, size_t count, size_t cell_count) {
+  bool *is_owned = cg_allocated(calloc(cell_count, sizeof *is_owned));
+  for (const cg_placement *placed = placements; placed < placements + count; placed++)
+    for (size_t cell = placed->start; cell < placed->own_end; cell++) is_owned[cell] = true;
   return is_owned;
 }
 
 void cg_draw(const cg_screen *screen, FILE *output) {
   size_t columns = (size_t)screen->templates->columns, rows = (size_t)screen->templates->rows;
+  /* This has one to spare, since malloc(0) may return NULL. */
+  cg_placement *placements = cg_allocated(malloc((screen->layer_count + 1) * sizeof *placements));
+  size_t count = place_layers(screen, placements);
   cg_cell *cells = cg_allocated(calloc(columns * rows, sizeof *cells));
-  bool *is_owned = find_owned_cells(screen, columns, rows);
-  for (size_t i = screen->layer_count; i > 0; i--) {
-    const cg_layer *layer = &screen->layers[i - 1];
-    if (!layer->is_on_air) continue;
-    size_t row = (size_t)layer->template->row * columns, end = own_end(layer, columns);
-    while (end < columns && !is_owned[row + end]) end++;
-    put_layer(&(cg_pen){.next = cells + row + layer->template->column, .end = cells + row + end}, layer);
+  bool *is_owned = find_owned_cells(placements, count, columns * rows);
+
+  for (const cg_placement *placed = placements; placed < placements + count; placed++) {
+    size_t end = placed->own_end;
+    while (end < placed->row_end && !is_owned[end]) end++;
+    put_layer(&(cg_pen){.next = cells + placed->start, .end = cells + end}, placed->layer, placed->art);
   }
   for (size_t row = 0; row < rows; row++) write_row(cells + row * columns, columns, output);
   free(is_owned);
   free(cells);
+  free(placements);
 }
