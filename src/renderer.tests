@@ -75,8 +75,9 @@ const small = """
     step 3 "-_"
   """
 
-fn small_renderer() -> Renderer {
-  renderer = Renderer.open(small)
+// Returns a renderer that has loaded these templates, and has an empty screen.
+fn ready(templates: Str) -> Renderer {
+  renderer = Renderer.open(templates)
   expect renderer.reset() is :ok
   renderer
 }
@@ -92,28 +93,27 @@ fn Renderer.picture(self) -> Text {
 
 test "text is aligned in its field, a character to a cell" {
   (template, row) = each(("left", "[Mál  ]"), ("center", "[ Mál ]"), ("right", "[  Mál]"))
-  renderer = small_renderer()
+  renderer = ready(small)
   renderer.air("name", template, "Mál")
   expect renderer.picture() == "{row}\n\n"
 }
 
 test "a field grows to fit its text, as far as the screen's edge" {
   (text, row) = each(("120:00", "[120:00]"), ("ééééééééééé", "[éééééééé…"))
-  renderer = small_renderer()
+  renderer = ready(small)
   renderer.air("name", "right", text)
   expect renderer.picture() == "{row}\n\n"
 }
 
 test "a clock that outgrows the screen doesn't show part of its value" {
-  renderer = small_renderer()
+  renderer = ready(small)
   renderer.air("clock", "spinner", "99")
   expect renderer.picture() == "\n       /99\n"
   expect renderer.set_text("clock", "100") is :ok and renderer.picture() == "\n       /…\n"
 }
 
 test "a score that grows under its neighbor doesn't show part of its value" {
-  renderer = Renderer.open(basketball)
-  expect renderer.reset() is :ok
+  renderer = ready(basketball)
   renderer.air("home", "home", "MAVERICKS  99")
   renderer.air("away", "away", "OTTERS 98")
   expect renderer.picture() == "▌MAVERICKS  99│   OTTERS 98\n\n"
@@ -130,7 +130,7 @@ fn row_of(
   neighbor: Int? = none,
   is_on_top: Bool = false,
 ) -> Text {
-  renderer = Renderer.open("""
+  renderer = ready("""
     screen {columns} 1
     template under 0 0 left
       step 1 "{"#".repeat(art.char_count())}"
@@ -139,7 +139,6 @@ fn row_of(
     template neighbor {neighbor else 0} 0 left
       step 1 "|x|"
     """)
-  expect renderer.reset() is :ok
   renderer.air("under", "under", "")
   renderer.air("row", "row", text)
   if neighbor is not none { renderer.air("neighbor", "neighbor", "") }
@@ -210,8 +209,7 @@ fn all_digits() -> List<Char> {
 fn char_at(code: Int) -> Char { Char.of(u32(code)) else panic("it's a code point") }
 
 test "each of Unicode's decimal digits makes a number, and what's next to them doesn't" {
-  renderer = Renderer.open("screen 3 1\ntemplate row 0 0 left\nstep 1 \"___\"")
-  expect renderer.reset() is :ok
+  renderer = ready("screen 3 1\ntemplate row 0 0 left\nstep 1 \"___\"")
   renderer.air("row", "row", "")
   near_digits = all_digits().flat_map(digit => [-1, 0, 1].map(by => char_at(Int(digit) + by)))
   for character in Set.of(near_digits + "²½Ⅷ〇五".char_list()) {
@@ -323,7 +321,7 @@ test "wherever it is, a number shows whole if there's room, and otherwise not at
 ) {
   Layout { column, width, alignment, gap } = layout
   end = min(column + width + gap, 12)
-  renderer = Renderer.open("""
+  renderer = ready("""
     screen 12 1
     template number {column} 0 {alignment.name}
       step 1 "{"_".repeat(width)}"
@@ -331,7 +329,6 @@ test "wherever it is, a number shows whole if there's room, and otherwise not at
       step 1 " |"
     """)
   text = each("", "Cádiz ") + Reading { ticks, has_minutes, has_tenths }.text()
-  expect renderer.reset() is :ok
   renderer.air("number", "number", text)
   if end < 12 { renderer.air("neighbor", "neighbor", "") }
 
@@ -370,8 +367,7 @@ fn drawn_row(strips: [Strip]) -> List<Char> {
     file.add("template {letter} {strip.column} 0 left\n{full}\nstep 1 \"{art}\"\n")
   }
 
-  renderer = Renderer.open(file)
-  expect renderer.reset() is :ok
+  renderer = ready(file)
   renderer.air("under", "under", "")
   renderer.air("off", "off", "")
   for at, strip in strips {
@@ -433,7 +429,7 @@ test "texts of any length take just the room that a plain model gives them" (str
 }
 
 test "the layer that went on air last is on top" {
-  renderer = small_renderer()
+  renderer = ready(small)
   renderer.air("name", "left", "abcde")
   renderer.air("badge", "badge", "no field")
   expect renderer.picture() == "[a< >e]\n\n"
@@ -442,14 +438,14 @@ test "the layer that went on air last is on top" {
 }
 
 test "a layer that's built again is off air, with no text" {
-  renderer = small_renderer()
+  renderer = ready(small)
   renderer.air("name", "left", "abc")
   expect renderer.build("name", "right") is :ok and renderer.picture() == "\n\n"
   expect renderer.take_on("name") is :ok and renderer.picture() == "[     ]\n\n"
 }
 
 test "a layer's frame chooses the step of its looping animation" {
-  renderer = small_renderer()
+  renderer = ready(small)
   renderer.air("sponsor", "spinner", "x")
   for (frame, art) in [(0, "/"), (1, "/"), (2, "-"), (4, "-"), (5, "/"), (1 << 47, "-")] {
     expect renderer.set_frame("sponsor", frame) is :ok
@@ -458,7 +454,7 @@ test "a layer's frame chooses the step of its looping animation" {
 }
 
 test "names that the renderer doesn't know are refused" {
-  renderer = small_renderer()
+  renderer = ready(small)
   expect renderer.build("a", "nothing") is :failed(:no_such_template)
   expect renderer.set_text("a", "") is :failed(:no_such_layer)
   expect renderer.set_frame("a", 0) is :failed(:no_such_layer)
@@ -477,7 +473,7 @@ test "a new renderer refuses everything until it's reset" {
 }
 
 test "a reset drops every layer" {
-  renderer = small_renderer()
+  renderer = ready(small)
   renderer.air("name", "left", "abc")
   expect renderer.reset() is :ok and renderer.picture() == "\n\n"
 }
@@ -516,8 +512,7 @@ fn painted(layers: Map<Name, ModelLayer>, stack: [Name]) -> Text {
 }
 
 test "any run of calls leaves the picture that a plain model has" (calls: List<(Name, Call)>) {
-  renderer = Renderer.open(staggered)
-  expect renderer.reset() is :ok
+  renderer = ready(staggered)
   var layers = Map<Name, ModelLayer>(), stack = List<Name>()
 
   // Layer c isn't built yet, so that some calls are refused.
