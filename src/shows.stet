@@ -183,6 +183,8 @@ fn Show.set_clock(edit self, name: Str, direction: Direction, preset: Preset) {
     is_carried_out(:set_clock(direction, preset), (old self).state_of(name), @state_of(name))
   }
 
+  claim moves_no_other_clock(name, old self, self)
+
   if @is_under_way(name) { fail Refusal.clock_is_under_way }
   var clock = MatchClock(direction, preset, @time_for(name))
   edit layer = @layers.get(name) else fail Refusal.no_such_layer
@@ -199,6 +201,8 @@ fn Show.cue(edit self, name: Str, is_started: Bool) {
     )
   }
 
+  claim moves_no_other_clock(name, old self, self)
+
   @clock_for(name).cue(is_started, @time_for(name))
 }
 
@@ -206,6 +210,8 @@ fn Show.reset(edit self, name: Str, time: Preset?) {
   claim if succeeds {
     is_carried_out(:reset(time), (old self).state_of(name), @state_of(name))
   }
+
+  claim moves_no_other_clock(name, old self, self)
 
   now = @time_for(name)
   edit clock = @clock_for(name)
@@ -217,6 +223,8 @@ fn Show.set_tenths(edit self, name: Str, limit: TenthsLimit?) {
   claim if succeeds {
     is_carried_out(:set_tenths(limit), (old self).state_of(name), @state_of(name))
   }
+
+  claim moves_no_other_clock(name, old self, self)
 
   @clock_for(name).set_tenths(limit, @rate, @time_for(name))
 }
@@ -240,6 +248,7 @@ fn Show.retie(edit self, name: Str, take tie: Tie?) {
   }
 
   claim @state_of(name) == (old self).state_of(name)
+  claim moves_no_other_clock(name, old self, self)
 
   @clock_for(name).retime(@time_for(name), @now)
   @ties.set(name, tie)

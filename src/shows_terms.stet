@@ -214,3 +214,8 @@ spec fn puts_no_time_back(name: Text, command: Command, was: Show, show: Show) -
   (name == command.layer and command.action is :set_clock(_, _) | :reset(_))
     or clocks.is_not_backward(earlier.direction, earlier.face, later.face)
 }
+
+// Each helper that changes a clock claims this, which keeps the proof of `Show.apply` short.
+spec fn moves_no_other_clock(name: Text, was: Show, show: Show) -> Bool {
+  every other: Text { other == name or show.time_for(other) == was.time_for(other) }
+}
