@@ -57,7 +57,7 @@ comment. A line that it refuses changes nothing, and is reported on standard err
 | `tenths LAYER SECONDS` | Makes its countdown show seconds and tenths, with no minutes, while it has less than SECONDS left. That's a whole number from 1 to 60 |
 | `tenths LAYER off` | Puts its clock back in its own form |
 
-A command that's typed correctly is refused only if it:
+A command that's typed correctly is refused just when it:
 - names an unknown layer or template, or builds a layer twice
 - starts, stops, ties, unties or sends `tenths` to a layer that has no clock
 - sends `clock` or `text` to a started clock that counts up or has time left
@@ -124,10 +124,10 @@ second more. If it's stuck inside the library, every layer is back within three 
 plus any time that the templates take to load, which has no limit.
 
 **The keeper can't end a renderer that's frozen from outside,** as by SIGSTOP, or one that's stuck while
-it loads the templates. Before the match begins, it doesn't even report one that's stuck loading. Thaw a
-frozen renderer, or kill either kind, and every layer comes back. Killing it takes `kill -9`, on the
-process with `src.renderer` in its command. `ps` also shows a second `main`, and killing that ends the
-match with 101.
+it loads the templates. Before the match begins, it doesn't even report one that's stuck loading. In a
+match, every layer comes back once you thaw a frozen renderer, or kill either kind. Killing it takes
+`kill -9`, on the process with `src.renderer` in its command. `ps` also shows a second `main`, and
+killing that ends the match with 101.
 
 **During a match, don't move the keeper's folder, or rebuild it with changed C code.** Either turns the
 next crash into a lasting outage.
@@ -142,21 +142,23 @@ own form. It *shows* that value, or tenths, or nothing if it's hidden.
 - **A clock keeps time.** Its value is the time that it was set to, plus or minus the whole seconds or
   tenths in the frames that it has run. A started clock gains every frame that passes, or if it's a
   follower, just those that its leader runs before reaching zero.
-- **A clock never counts backward.** Only its own `clock` or `reset` can put time back on it, and no
+- **A clock never counts backward.** Only its own `clock` or `reset` can turn it back, and no
   `start`, `stop`, `follow` or `unfollow` makes it jump.
 - **A stopped clock has exactly its value at the stop cue,** until its own `start`, `clock`, `reset` or
   `text`.
-- **Hiding and tenths work as described above,** and change no clock's value. With no new command, a
-  started follower stays hidden or stays shown.
+- **A follower is hidden just when the table says.** With no new command, one that's started stays
+  hidden or stays shown.
+- **A clock shows the form that `tenths` asks for,** unless that would put time back. The setting changes
+  no clock's value, and no frame on which one runs out, is held or is hidden.
 - **A command does what the table says, and leaves the other layers alone.** Once a line has been read
   as a command, it's carried out once, on the frame that's going out, unless it's refused for one of
   the reasons listed. Only `on` and `off` change what's on air, or its order.
 - **A mistyped or refused line changes nothing.** Neither reading a command nor carrying it out can
-  crash the keeper.
+  make the keeper panic.
 - **The renderer draws with the right layers.** They're those on air, in their order, each with its
   template, its text and the frame that the clocks imply. No layer goes on air before its text is set.
-- **After a crash or a hang, every layer is put back.** The renderer is emptied first, and the layers
-  are worked out after any wait for it to restart.
+- **The first picture after a crash or a hang has every layer put back.** The renderer is emptied first,
+  and the layers are worked out after any wait for it to restart.
 
 The proofs stop at the calls into C. They take it that each call does what cg/cg.h says, that a
 renderer which has crashed refuses calls until it's reset, and that a call which has timed out does
